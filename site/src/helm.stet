@@ -1,0 +1,77 @@
+// Where the city is, where it's been told to go, and how it moves in one tick.
+import ./planet { Latitude, Zone, dusk_speed, dusk_step }
+
+pub type Throttle = full_ahead | keep_pace | halt
+
+// `distance` is all the longitude that the city has covered, so it goes on growing with each
+// circuit. `course` is the latitude that it's steering for.
+pub data Helm {
+  tick: Int = 0,
+  distance: Int = 0,
+  latitude: Latitude,
+  course: Latitude,
+  throttle: Throttle = :keep_pace,
+} where tick >= 0 and distance >= 0
+
+// How far the city is ahead of dusk, toward the day. It's negative when the city is behind.
+pub fn Helm.lead(self) -> Int { @distance - @tick * dusk_step }
+
+pub fn Helm.zone(self) -> Zone { planet.zone_at(@lead()) }
+
+// The latitude at which dusk is fastest, between here and the end of the course.
+pub fn Helm.fastest_latitude(self) -> Latitude {
+  (south, north) = (min(@latitude, @course), max(@latitude, @course))
+  if south > 0 { south } else if north < 0 { north } else { 0 }
+}
+
+// The longitude that a speed covers in one tick.
+pub fn stride(speed: Int, latitude: Latitude) -> Int {
+  require 0 <= speed < 600
+  claim (result >= dusk_step) == (speed >= dusk_speed(latitude))
+  claim 0 <= result < 2 * planet.degree
+
+  dusk_step * speed / dusk_speed(latitude)
+}
+
+pub fn Helm.advance(edit self, top_speed: Int) {
+  require 0 <= top_speed < 600
+  spec is_fast_enough = top_speed >= dusk_speed(old @latitude)
+  claim @tick == old @tick + 1
+
+  // The city never turns back, and never outruns its engines.
+  claim 0 <= @distance - old @distance <= stride(top_speed, old @latitude)
+  claim (@latitude - old @latitude).abs() <= 1
+
+  // A city that's slower than dusk loses ground. One that's fast enough, and keeps pace, stays
+  // safe.
+  claim if not is_fast_enough { @lead() < old @lead() }
+  claim if is_fast_enough and @throttle == :keep_pace and old @zone() == :twilight {
+    @zone() == :twilight
+  }
+
+  longest = stride(top_speed, @latitude)
+  @distance += match @throttle {
+    :full_ahead => longest
+    :keep_pace => min(longest, @pacing_stride())
+    :halt => 0
+  }
+
+  @tick += 1
+  if @throttle != :halt { @latitude += (@course - @latitude).clamp(-1, 1) }
+}
+
+// To keep pace, the pilot makes up lost ground, holds on to a lead, and eases off in daylight.
+fn Helm.pacing_stride(self) -> Int {
+  if @zone() == :day { dusk_step / 4 } else { dusk_step + max(0, -@lead()) }
+}
+
+// Where the city will be after each of the next ticks, if nothing is changed.
+pub fn Helm.forecast(self, top_speed: Int, ticks: Int) -> List<Helm> {
+  var future = self, path = List<Helm>()
+  for _ in 0..ticks {
+    future.advance(top_speed)
+    path.push(future)
+  }
+
+  path
+}
