@@ -1,0 +1,91 @@
+// What's left behind on the ground, and the only way in which its goods come back to the city.
+import ./planet { Latitude, circuit }
+
+// The city collects from this far to the north and south of its track.
+pub const reach = 50
+
+// This is less than a circuit takes, so that a city that gains on dusk still finds a full store.
+pub const ticks_to_ripen = 1500
+
+// A seed bed stores food, and the others ore. Wrecks are there from the start, and are already
+// full.
+pub type Kind = seed_bed | mine | wreck
+
+// `crop` is what the outpost holds once it's ripe. `due` is the distance that the city will have
+// covered when it next draws level, so it gives the longitude too.
+pub data Outpost { kind: Kind, latitude: Latitude, due: Int, planted_at: Int, crop: Int }
+  where 0 <= crop <= 1000 and planted_at >= 0
+
+pub fn Outpost.stored(self, tick: Int) -> Int {
+  claim 0 <= result <= @crop
+
+  if @kind == :wreck { return @crop }
+  if tick <= @planted_at { return 0 }
+  @crop * min(tick - @planted_at, ticks_to_ripen) / ticks_to_ripen
+}
+
+pub fn Outpost.is_reached(self, distance: Int, latitude: Latitude) -> Bool {
+  @due <= distance and (@latitude - latitude).abs() <= reach
+}
+
+// `sown` adds up the crop of every outpost that there has been, and `spent` of those collected.
+pub type Trail { pub readonly standing: List<Outpost>, sown: Int, spent: Int }
+  // Each crop is either still out there or has been collected, and none is counted twice.
+  claim @spent + @standing.sum(outpost => outpost.crop) == @sown
+
+pub fn Trail.new() -> Trail { Trail { standing: [], sown: 0, spent: 0 } }
+
+pub fn Trail.add(edit self, outpost: Outpost) {
+  claim @standing == old @standing + [outpost]
+
+  @standing.push(outpost)
+  @sown += outpost.crop
+}
+
+// Takes up and returns the outposts that a city at this place has reached. Any that it has drawn
+// level with, but missed, have to wait for another circuit.
+pub fn Trail.collect(edit self, distance: Int, latitude: Latitude) -> List<Outpost> {
+  claim result == (old @standing).filter(outpost => outpost.is_reached(distance, latitude))
+  claim @standing == left_behind(old @standing, distance, latitude)
+
+  // Nothing is collected from ahead of the city, or from more than five degrees to its side.
+  claim every outpost in result {
+    outpost.due <= distance and latitude - 50 <= outpost.latitude <= latitude + 50
+  }
+
+  // What has been missed is a whole circuit from where it was, and the rest are still to come.
+  claim every outpost in @standing {
+    any earlier in old @standing {
+      outpost.due == (if earlier.due <= distance { earlier.due + circuit } else { earlier.due })
+    }
+  }
+
+  var reached = List<Outpost>(), left = List<Outpost>()
+  for index, outpost in @standing {
+    invariant reached.sum(it => it.crop) + left.sum(it => it.crop)
+      == @standing[..index].sum(it => it.crop)
+    invariant left == left_behind(@standing[..index], distance, latitude)
+
+    if outpost.is_reached(distance, latitude) {
+      reached.push(outpost)
+    } else {
+      left.push(outpost.after_passing(distance))
+    }
+  }
+
+  @standing = left
+  @spent += reached.sum(outpost => outpost.crop)
+  reached
+}
+
+spec fn left_behind(outposts: [Outpost], distance: Int, latitude: Latitude) -> [Outpost] {
+  outposts.flat_map(it => if it.is_reached(distance, latitude) {
+    []
+  } else {
+    [it.after_passing(distance)]
+  })
+}
+
+fn Outpost.after_passing(self, distance: Int) -> Outpost {
+  if @due <= distance { Outpost { ..self, due: @due + circuit } } else { self }
+}

@@ -1,0 +1,34 @@
+const mine = Outpost { kind: :mine, latitude: 400, due: 361_000, planted_at: 100, crop: 60 }
+
+fn trail_of(outposts: [Outpost]) -> Trail {
+  var trail = Trail()
+  for outpost in outposts { trail.add(outpost) }
+  trail
+}
+
+test "a store fills steadily, and then stays full" {
+  expect mine.stored(100) == 0 and mine.stored(850) == 30
+  expect mine.stored(1600) == 60 and mine.stored(99_000) == 60
+  expect Outpost { ..mine, kind: :wreck }.stored(0) == 60
+}
+
+test "an outpost is collected when the city reaches it, and never again" {
+  var trail = trail_of([mine])
+  expect trail.collect(360_999, 400) == []
+  expect trail.collect(361_000, 450) == [mine]
+  expect trail.collect(361_000, 450) == [] and trail.collect(721_000, 400) == []
+}
+
+test "one that's missed waits a whole circuit, even if the city swerves toward it" {
+  var trail = trail_of([mine])
+  expect trail.collect(361_100, 349) == []
+  expect trail.collect(361_100, 400) == [] and trail.collect(720_999, 400) == []
+  expect trail.collect(721_000, 400) == [Outpost { ..mine, due: 721_000 }]
+}
+
+test "two at one longitude are both collected, but not their twin across the equator" {
+  bed = Outpost { ..mine, kind: :seed_bed, latitude: 420 }
+  var trail = trail_of([mine, Outpost { ..mine, latitude: -400 }, bed])
+  expect trail.collect(361_150, 400) == [mine, bed]
+  expect trail.standing.map(outpost => outpost.latitude) == [-400]
+}
