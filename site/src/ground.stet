@@ -60,3 +60,7 @@ pub fn scatter_wrecks(seed: Int) -> List<Outpost> {
     Outpost { kind: :wreck, latitude, due, planted_at: 0, crop: 10 + planet.richness(latitude) }
   })
 }
+
+pub fn place_of(outpost: Outpost) -> Place {
+  Place { longitude: outpost.due, latitude: outpost.latitude }
+}

@@ -1,0 +1,138 @@
+// One game, and every way in which it can change. Other files can read its parts but not write
+// them.
+import ./deck { Deck }
+import ./ground { Deposit, Place }
+import ./helm { Helm, Throttle }
+import ./outposts { Kind, Outpost, Trail }
+import ./planet { Latitude, circuit }
+import ./town { Amount, Town }
+
+// Halting multiplies the ore that's dug by this, and so does a deposit an outpost's crop.
+pub const bonus = 3
+
+// This is a deposit's width, so each has room for only one outpost.
+const outpost_spacing = 2 * ground.deposit_radius
+
+pub type PlantingRefusal = game_over | too_poor | crowded | not_for_sale
+
+pub type Game {
+  pub readonly helm: Helm,
+  pub readonly deck: Deck,
+  pub readonly town: Town,
+  pub readonly trail: Trail,
+  pub readonly deposits: List<Deposit>,
+}
+  claim @deck.engines >= 1 and @deck.beacons <= 1 and @deck.plots_used() <= deck.plots
+  claim @town.people <= @deck.beds()
+
+pub fn Game.new(seed: Int) -> Game {
+  var trail = Trail()
+  for wreck in ground.scatter_wrecks(seed) { trail.add(wreck) }
+
+  Game {
+    helm: Helm { latitude: 600, course: 600 },
+    deck: Deck { engines: 2, homes: 2, workshops: 1 },
+    town: Town { people: 20, ore: 120, food: 90 },
+    trail,
+    deposits: ground.scatter_deposits(seed),
+  }
+}
+
+pub fn Game.is_over(self) -> Bool { @town.people == 0 }
+
+pub fn Game.place(self) -> Place {
+  Place { longitude: @helm.distance, latitude: @helm.latitude }
+}
+
+// The ore that the people dig in a circuit. Each workshop adds as much again as they dig by hand.
+pub fn Game.digging(self) -> Amount {
+  effort = if @helm.throttle == :halt { bonus } else { 1 }
+  effort * 3 * @town.people * (1 + @deck.workshops) * planet.richness(@helm.latitude) / 100
+}
+
+pub fn Game.steer(edit self, course: Latitude) { @helm.course = course }
+
+pub fn Game.set_throttle(edit self, throttle: Throttle) { @helm.throttle = throttle }
+
+// Plays one tick, and returns the outposts that were collected in it.
+pub fn Game.advance(edit self) -> List<Outpost> {
+  claim @deck == old @deck
+  claim if old @is_over() {
+    result.is_empty() and identical(self, old self)
+  } else {
+    result == (old @trail.standing).filter(it => it.is_reached(@helm.distance, @helm.latitude))
+  }
+
+  // Food comes from nowhere but the seed beds that were just collected.
+  claim @town.food <= old @town.food + food_in(result, @helm.tick)
+
+  if @is_over() { return [] }
+  @helm.advance(@deck.top_speed())
+  @town.dig(@digging())
+  @town.eat()
+  collected = @harvest()
+  @town.people = @town.people_after(@helm.tick, @helm.lead(), @deck.beds())
+  collected
+}
+
+fn Game.harvest(edit self) -> List<Outpost> {
+  claim @town.food == old @town.food + food_in(result, @helm.tick)
+  claim @town.ore == old @town.ore + ore_in(result, @helm.tick)
+
+  collected = @trail.collect(@helm.distance, @helm.latitude)
+  for outpost in collected {
+    goods = outpost.stored(@helm.tick)
+    if outpost.kind == :seed_bed { @town.food += goods } else { @town.ore += goods }
+  }
+
+  collected
+}
+
+spec fn food_in(collected: [Outpost], tick: Int) -> Int {
+  collected.sum(it => if it.kind == :seed_bed { it.stored(tick) } else { 0 })
+}
+
+spec fn ore_in(collected: [Outpost], tick: Int) -> Int {
+  collected.sum(it => if it.kind == :seed_bed { 0 } else { it.stored(tick) })
+}
+
+pub fn Game.planted(self) -> List<Outpost> { @trail.standing.filter(it => it.kind != :wreck) }
+
+// Each outpost that's still out there makes the next one dearer.
+pub fn Game.outpost_price(self) -> Int { 6 + 2 * @trail.standing.count(it => it.kind != :wreck) }
+
+pub fn Game.is_on_deposit(self, kind: Kind) -> Bool {
+  @deposits.any(it => it.favors == kind and it.place.is_within(ground.deposit_radius, @place()))
+}
+
+// What an outpost that was planted here would hold when it was ripe.
+pub fn Game.crop_here(self, kind: Kind) -> Int {
+  at_equator = if kind == :seed_bed { 32 } else { 48 }
+  at_equator * (if @is_on_deposit(kind) { bonus } else { 1 }) * planet.richness(@helm.latitude)
+    / 100
+}
+
+pub fn Game.planting_refusal(self, kind: Kind) -> PlantingRefusal? {
+  if kind == :wreck { return :not_for_sale }
+  if @is_over() { return :game_over }
+  if @town.ore < @outpost_price() { return :too_poor }
+  if @planted().any(it => ground.place_of(it).is_within(outpost_spacing, @place())) {
+    return :crowded
+  }
+
+  none
+}
+
+pub fn Game.plant(edit self, kind: Kind) {
+  claim if fails { identical(self, old self) }
+
+  // An outpost weighs nothing, and the city has to go all the way round to meet it again.
+  claim @deck == old @deck
+  claim if succeeds { @trail.standing.last()?.due == @helm.distance + 360_000 }
+
+  if @planting_refusal(kind) is some(refusal) { fail refusal }
+  crop = @crop_here(kind)
+  @town.ore -= @outpost_price()
+  due = @helm.distance + circuit
+  @trail.add(Outpost { kind, latitude: @helm.latitude, due, planted_at: @helm.tick, crop })
+}
