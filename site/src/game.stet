@@ -1,11 +1,12 @@
 // One game, and every way in which it can change. Other files can read its parts but not write
 // them.
-import ./deck { Deck }
+import ./deck { Building, Deck }
 import ./ground { Deposit, Place }
 import ./helm { Helm, Throttle }
 import ./outposts { Kind, Outpost, Trail }
 import ./planet { Latitude, circuit }
 import ./town { Amount, Town }
+import ./warning { Warning }
 
 // Halting multiplies the ore that's dug by this, and so does a deposit an outpost's crop.
 pub const bonus = 3
@@ -13,7 +14,20 @@ pub const bonus = 3
 // This is a deposit's width, so each has room for only one outpost.
 const outpost_spacing = 2 * ground.deposit_radius
 
+// It takes this many people to raise the beacon.
+pub const beacon_crew = 80
+
 pub type PlantingRefusal = game_over | too_poor | crowded | not_for_sale
+
+pub type DeckRefusal =
+  | game_over
+  | too_poor
+  | deck_full
+  | already_built
+  | too_few_people
+  | none_built
+  | last_engine
+  | lived_in
 
 pub type Game {
   pub readonly helm: Helm,
@@ -135,4 +149,66 @@ pub fn Game.plant(edit self, kind: Kind) {
   @town.ore -= @outpost_price()
   due = @helm.distance + circuit
   @trail.add(Outpost { kind, latitude: @helm.latitude, due, planted_at: @helm.tick, crop })
+}
+
+pub fn Game.building_refusal(self, building: Building) -> DeckRefusal? {
+  if @is_over() { return :game_over }
+  if building == :beacon and @deck.beacons > 0 { return :already_built }
+  if building == :beacon and @town.people < beacon_crew { return :too_few_people }
+  if @deck.plots_used() >= deck.plots { return :deck_full }
+  if @town.ore < @deck.price(building) { return :too_poor }
+  none
+}
+
+// An engine never slows the city, so it needs no warning even if one more isn't enough.
+pub fn Game.building_warning(self, building: Building) -> Warning? {
+  if building == :engine or @deck.count(building) == deck.plots { return none }
+  warning.if_slower_than_dusk(@deck.plus(building), @helm)
+}
+
+// Fails with the pilot's Warning, if there is one.
+pub fn Game.build(edit self, building: Building) {
+  claim if fails { identical(self, old self) } else { @deck == (old @deck).plus(building) }
+
+  // A purchase that slows the city only goes through if it can still keep up with dusk.
+  claim if @deck.top_speed() < old @deck.top_speed() {
+    @deck.top_speed() >= planet.dusk_speed(@helm.latitude)
+      and warning.keeps_up_all_the_way(@deck, @helm)
+  }
+
+  if @building_refusal(building) is some(refusal) { fail refusal }
+  if @building_warning(building) is some(danger) { fail danger }
+  @pay_for(building)
+}
+
+pub fn Game.build_despite_warning(edit self, building: Building) { @pay_for(building) }
+
+fn Game.pay_for(edit self, building: Building) {
+  claim if succeeds { @town.ore == old @town.ore - old @deck.price(building) }
+
+  if @building_refusal(building) is some(refusal) { fail refusal }
+  @town.ore -= @deck.price(building)
+  @deck = @deck.plus(building)
+}
+
+pub fn Game.scrapping_refusal(self, building: Building) -> DeckRefusal? {
+  if @is_over() { return :game_over }
+  if @deck.count(building) == 0 { return :none_built }
+  if building == :engine and @deck.engines == 1 { return :last_engine }
+  if @town.people > @deck.minus(building).beds() { return :lived_in }
+  none
+}
+
+// Scrapping anything but an engine only makes the city faster.
+pub fn Game.scrapping_warning(self, building: Building) -> Warning? {
+  if building != :engine or @scrapping_refusal(building) is not none { return none }
+  warning.if_slower_than_dusk(@deck.minus(building), @helm)
+}
+
+pub fn Game.scrap(edit self, building: Building) {
+  claim if fails { identical(self, old self) } else { @deck == (old @deck).minus(building) }
+
+  if @scrapping_refusal(building) is some(refusal) { fail refusal }
+  @town.ore += @deck.refund(building)
+  @deck = @deck.minus(building)
 }

@@ -47,3 +47,39 @@ test "a city that halts digs three times as much, and then freezes" {
   _ = run(edit game, 500)
   expect game.is_over() and game.plant(:mine) fails PlantingRefusal.game_over
 }
+
+test "the second home would be too heavy, and is built only despite a warning" {
+  var game = bare()
+  game.build(:home)
+  expect game.build(:home) fails Warning { speed: 194, latitude: 600 }
+  expect game.deck.homes == 3 and game.town.ore == 90
+  game.build_despite_warning(:home)
+  expect game.deck.homes == 4 and game.town.ore == 55
+}
+
+test "an engine is sold without a warning to a city that will still be too slow" {
+  var game = Game { ..bare(), helm: Helm { latitude: 0, course: 0 } }
+  game.build(:engine)
+  expect game.deck.top_speed() == 291
+}
+
+test "ignoring the pilot doesn't get round the price, the plots or the beacon's crew" {
+  var game = bare()
+  game.town.ore = 39
+  expect game.build_despite_warning(:engine) fails DeckRefusal.too_poor
+  game.town.ore = 9000
+  expect game.build_despite_warning(:beacon) fails DeckRefusal.too_few_people
+  for _ in 0..19 { game.build(:engine) }
+  expect game.build_despite_warning(:home) fails DeckRefusal.deck_full
+}
+
+test "scrap gives ore back, but the last engine and a full home have to stay" {
+  var game = bare()
+  expect game.scrapping_warning(:engine) == Warning { speed: 144, latitude: 600 }
+  game.scrap(:engine)
+  game.scrap(:workshop)
+  expect game.town.ore == 120 + 15 + 15
+  expect game.scrap(:engine) fails DeckRefusal.last_engine
+  expect game.scrap(:home) fails DeckRefusal.lived_in
+  expect game.scrap(:workshop) fails DeckRefusal.none_built
+}
