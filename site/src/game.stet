@@ -14,8 +14,11 @@ pub const bonus = 3
 // This is a deposit's width, so each has room for only one outpost.
 const outpost_spacing = 2 * ground.deposit_radius
 
-// It takes this many people to raise the beacon.
+// It takes this many people to raise the beacon. It charges only in the twilight of the tropics,
+// and the game is won once it has spent a whole circuit there.
 pub const beacon_crew = 80
+pub const tropics = 200
+pub const full_charge = planet.ticks_per_circuit
 
 pub type PlantingRefusal = game_over | too_poor | crowded | not_for_sale
 
@@ -35,7 +38,9 @@ pub type Game {
   pub readonly town: Town,
   pub readonly trail: Trail,
   pub readonly deposits: List<Deposit>,
+  pub readonly charge: Int = 0,
 }
+  claim 0 <= @charge <= full_charge
   claim @deck.engines >= 1 and @deck.beacons <= 1 and @deck.plots_used() <= deck.plots
   claim @town.people <= @deck.beds()
 
@@ -52,7 +57,14 @@ pub fn Game.new(seed: Int) -> Game {
   }
 }
 
-pub fn Game.is_over(self) -> Bool { @town.people == 0 }
+pub fn Game.is_won(self) -> Bool { @charge == full_charge }
+
+pub fn Game.is_over(self) -> Bool { @is_won() or @town.people == 0 }
+
+pub fn Game.is_charging(self) -> Bool {
+  is_in_place = @helm.latitude.abs() <= tropics and @helm.zone() == :twilight
+  is_in_place and @deck.beacons > 0 and @town.people > 0
+}
 
 pub fn Game.place(self) -> Place {
   Place { longitude: @helm.distance, latitude: @helm.latitude }
@@ -86,6 +98,7 @@ pub fn Game.advance(edit self) -> List<Outpost> {
   @town.eat()
   collected = @harvest()
   @town.people = @town.people_after(@helm.tick, @helm.lead(), @deck.beds())
+  if @is_charging() { @charge += 1 }
   collected
 }
 
@@ -211,4 +224,5 @@ pub fn Game.scrap(edit self, building: Building) {
   if @scrapping_refusal(building) is some(refusal) { fail refusal }
   @town.ore += @deck.refund(building)
   @deck = @deck.minus(building)
+  if building == :beacon { @charge = 0 }
 }

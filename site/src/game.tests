@@ -83,3 +83,33 @@ test "scrap gives ore back, but the last engine and a full home have to stay" {
   expect game.scrap(:home) fails DeckRefusal.lived_in
   expect game.scrap(:workshop) fails DeckRefusal.none_built
 }
+
+fn with_beacon(latitude: Latitude) -> Game {
+  Game {
+    ..bare(),
+    helm: Helm { latitude, course: latitude },
+    deck: Deck { engines: 15, homes: 8, workshops: 0, beacons: 1 },
+    town: Town { people: 80, ore: 0, food: 50 },
+    charge: 1790,
+  }
+}
+
+test "the beacon charges only in the tropics, and only in twilight" {
+  var outside = with_beacon(201), benighted = with_beacon(200)
+  benighted.helm.tick = 101
+  _ = run(edit outside, 20)
+  _ = run(edit benighted, 20)
+  expect outside.charge == 1790 and benighted.charge == 1790
+}
+
+test "a full charge wins, and stops the clock" {
+  var game = with_beacon(-200)
+  _ = run(edit game, 20)
+  expect game.is_won() and game.helm.tick == 10
+}
+
+test "scrapping the beacon loses its charge" {
+  var game = with_beacon(0)
+  game.scrap(:beacon)
+  expect game.charge == 0
+}
