@@ -1,0 +1,47 @@
+// The canvases, and the loop that keeps each one painted.
+import browser
+import ../drawing/globe
+import ../drawing/scene { Scene }
+import ../drawing/terrain
+import ../session
+
+var facets = terrain.make_facets()
+
+// Everything that a painting depends on. A paused game isn't painted again and again.
+data Frame { scene: Scene, width: F64, height: F64, sharpness: F64 }
+
+fn keep_painted(canvas: HTMLCanvasElement) {
+  var painted: Frame? = none
+  loop {
+    frame = Frame {
+      scene: session.moment,
+      width: F64(canvas.client_width),
+      height: F64(canvas.client_height),
+      sharpness: min(window.device_pixel_ratio, 2.0),
+    }
+
+    if painted != frame { paint(canvas, frame) }
+    painted = frame
+    _ = await Window.next_frame()
+  }
+}
+
+fn paint(canvas: HTMLCanvasElement, frame: Frame) {
+  pen = canvas.get_context("2d") else return
+  columns = (frame.width * frame.sharpness).to_int_clamped(1, 8192)
+  rows = (frame.height * frame.sharpness).to_int_clamped(1, 8192)
+  if canvas.width != columns { canvas.width = columns }
+  if canvas.height != rows { canvas.height = rows }
+  pen.set_transform(frame.sharpness, 0, 0, frame.sharpness, 0, 0)
+  pen.clear_rect(0, 0, frame.width, frame.height)
+  globe.draw(pen, frame.width, frame.height, frame.scene, @facets)
+}
+
+pub view Globe() {
+  <canvas
+    class="globe"
+    role="img"
+    aria-label="The planet"
+    on.mount={await keep_painted(element)}
+  ></canvas>
+}
