@@ -12,3 +12,4 @@ body {
 }
 
 .globe { width: 100%; height: 700px }
+.portrait { width: 340px; height: 200px }

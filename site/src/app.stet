@@ -5,6 +5,7 @@ import ./views/pictures
 view Page() {
   <main class="dark">
     <div class="stage">
+      <pictures.Portrait/>
       <pictures.Globe/>
       <button on.click={session.toggle_pause()}>
         if session.is_paused { "Play" } else { "Pause" }

@@ -1,16 +1,19 @@
 // The canvases, and the loop that keeps each one painted.
 import browser
 import ../drawing/globe
+import ../drawing/portrait
 import ../drawing/scene { Scene }
 import ../drawing/terrain
 import ../session
+
+type Subject = planet | city
 
 var facets = terrain.make_facets()
 
 // Everything that a painting depends on. A paused game isn't painted again and again.
 data Frame { scene: Scene, width: F64, height: F64, sharpness: F64 }
 
-fn keep_painted(canvas: HTMLCanvasElement) {
+fn keep_painted(canvas: HTMLCanvasElement, subject: Subject) {
   var painted: Frame? = none
   loop {
     frame = Frame {
@@ -20,13 +23,14 @@ fn keep_painted(canvas: HTMLCanvasElement) {
       sharpness: min(window.device_pixel_ratio, 2.0),
     }
 
-    if painted != frame { paint(canvas, frame) }
+    if painted != frame { paint(canvas, subject, frame) }
     painted = frame
     _ = await Window.next_frame()
   }
 }
 
-fn paint(canvas: HTMLCanvasElement, frame: Frame) {
+fn paint(canvas: HTMLCanvasElement, subject: Subject, frame: Frame) {
+  if frame.width == 0.0 or frame.height == 0.0 { return }
   pen = canvas.get_context("2d") else return
   columns = (frame.width * frame.sharpness).to_int_clamped(1, 8192)
   rows = (frame.height * frame.sharpness).to_int_clamped(1, 8192)
@@ -34,7 +38,19 @@ fn paint(canvas: HTMLCanvasElement, frame: Frame) {
   if canvas.height != rows { canvas.height = rows }
   pen.set_transform(frame.sharpness, 0, 0, frame.sharpness, 0, 0)
   pen.clear_rect(0, 0, frame.width, frame.height)
-  globe.draw(pen, frame.width, frame.height, frame.scene, @facets)
+  match subject {
+    :planet => globe.draw(pen, frame.width, frame.height, frame.scene, @facets)
+    :city => portrait.draw(pen, frame.width, frame.height, frame.scene)
+  }
+}
+
+pub view Portrait() {
+  <canvas
+    class="portrait"
+    role="img"
+    aria-label="The city, rolling toward the sun"
+    on.mount={await keep_painted(element, :city)}
+  ></canvas>
 }
 
 pub view Globe() {
@@ -42,6 +58,6 @@ pub view Globe() {
     class="globe"
     role="img"
     aria-label="The planet"
-    on.mount={await keep_painted(element)}
+    on.mount={await keep_painted(element, :planet)}
   ></canvas>
 }
