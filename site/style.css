@@ -1,15 +1,42 @@
 @import "stet/look";
 
-@palette { color: #f5a65b }
+@palette { color: #8a6be0 }
 
 :root {
   --font-heading: "Iowan Old Style", Palatino, "Palatino Linotype", Georgia, serif;
   --font-size: 14px;
+  --primary: #ffb870;
+  --primary-foreground: #25142b;
+  --ink: #15112c;
+  --edge: #ffffff1a;
+  --ore: #ffd166;
+  --food: #86efac;
+  --alarm: #ff8e9c;
+  --beacon: #b4fff0;
+  font-variant-numeric: tabular-nums;
 }
 
-body {
-  background: radial-gradient(90% 110% at 0% 45%, #3a1c3a, #15112c 55%, #090a1c) fixed;
+main {
+  display: grid;
+  grid-template: "logbook stage works" minmax(0, 1fr) / clamp(250px, 21vw, 340px) minmax(0, 1fr) clamp(330px, 27vw, 460px);
+  gap: 16px;
+  height: 100dvh;
+  padding: 14px 16px;
+  background: radial-gradient(80% 120% at 8% 45%, #3b1d3d, #17122f 55%, #090a1c);
 }
 
-.globe { width: 100%; height: 700px }
-.portrait { width: 340px; height: 200px }
+h1 { margin: 0; color: #ffe3c2; font-size: 30px; font-weight: 400; line-height: 1.05 }
+p, dl, dd { margin: 0 }
+small { color: #b9b0d0; font-size: 12px }
+
+.logbook, .stage, .works { display: flex; flex-direction: column; gap: 10px; min-width: 0 }
+.logbook { grid-area: logbook; gap: 16px; overflow-y: auto }
+.works { grid-area: works; overflow-y: auto }
+.stage { grid-area: stage; gap: 6px }
+.stage > :not(canvas) { width: min(100%, 680px); margin-inline: auto }
+
+.globe { flex: 1 1 0; width: 100%; min-height: 0; cursor: crosshair; touch-action: none }
+.portrait { flex: 1 0 130px; width: 100%; min-height: 0; max-height: clamp(210px, 17vw, 290px); border-radius: 12px }
+
+.panel { padding: 10px 12px; border: 1px solid var(--edge); border-radius: 12px; background: #1c1638b0 }
+.spread { display: flex; justify-content: space-between; align-items: baseline; gap: 8px }

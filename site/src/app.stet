@@ -1,15 +1,20 @@
 // A game about a rolling city that has to keep pace with twilight.
-import ./session
-import ./views/pictures
+import widgets/tooltips
+import ./views/bridge { Bridge }
+import ./views/pictures { Globe, Portrait }
 
 view Page() {
   <main class="dark">
-    <div class="stage">
-      <pictures.Portrait/>
-      <pictures.Globe/>
-      <button on.click={session.toggle_pause()}>
-        if session.is_paused { "Play" } else { "Pause" }
-      </button>
+    <div class="logbook">
+      <h1>"The City Follows Dusk"</h1>
     </div>
+    <div class="stage">
+      <Globe/>
+      <Bridge/>
+    </div>
+    <div class="works">
+      <Portrait/>
+    </div>
+    <tooltips.Tooltips/>
   </main>
 }

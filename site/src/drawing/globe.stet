@@ -2,6 +2,9 @@
 import browser
 import math { tau }
 import ./camera { Camera }
+import ./city
+import ./color { Color }
+import ./guides
 import ./scene { Scene }
 import ./shapes { Pen }
 import ./terrain { Facet }
@@ -11,6 +14,22 @@ pub fn draw(pen: Pen, width: F64, height: F64, scene: Scene, facets: [Facet]) {
   shapes.stars(pen, width, height, 160, 1.0)
   draw_air(pen, camera)
   terrain.draw(pen, camera, facets, scene.dusk())
+  guides.draw(pen, camera, scene)
+  draw_city(pen, camera, scene)
+}
+
+fn draw_city(pen: Pen, camera: Camera, scene: Scene) {
+  spot = camera.spot(scene.longitude, scene.latitude)
+  scale = camera.radius / 2000.0 * (1.0 + 150.0 / city.length(scene.game.deck))
+  shapes.glow(
+    pen,
+    spot.x,
+    spot.y - 25.0 * scale,
+    camera.radius * 0.2,
+    Color(255.0, 240.0, 200.0),
+    0.9,
+  )
+  city.draw(pen, scene, spot.x, spot.y + 10.0 * scale, scale)
 }
 
 // Faint discs add up to a halo that's gold on the side of the sun, and blue on the other.

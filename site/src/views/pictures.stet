@@ -1,5 +1,6 @@
 // The canvases, and the loop that keeps each one painted.
 import browser
+import ../drawing/camera { Camera }
 import ../drawing/globe
 import ../drawing/portrait
 import ../drawing/scene { Scene }
@@ -53,11 +54,26 @@ pub view Portrait() {
   ></canvas>
 }
 
+fn steer_by(event: PointerEvent) {
+  camera = Camera(event.width, event.height, session.moment.longitude, session.moment.latitude)
+  latitude = camera.latitude_under(event.x, event.y) else return
+  session.steer_to(latitude.round().to_int_clamped(-90, 90))
+}
+
 pub view Globe() {
+  var is_dragging = false
+
   <canvas
     class="globe"
     role="img"
     aria-label="The planet"
     on.mount={await keep_painted(element, :planet)}
+    on.pointerdown={
+      @is_dragging = event.button == 0
+      if @is_dragging { steer_by(event) }
+    }
+    on.pointermove={if @is_dragging { steer_by(event) }}
+    on.pointerup={@is_dragging = false}
+    on.pointercancel={@is_dragging = false}
   ></canvas>
 }

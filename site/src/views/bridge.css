@@ -1,0 +1,34 @@
+.bridge {
+  display: grid;
+  grid-template-columns: 3fr 2fr;
+  gap: 8px 20px;
+  align-items: start;
+}
+
+.sky {
+  position: relative;
+  height: 10px;
+  margin-top: 7px;
+  border-radius: 5px;
+  background: linear-gradient(90deg, #fff0b8 16.6%, #f6a05e 16.7%, #d0608a, #65489f 83.3%, #223272 83.4%);
+}
+
+.sky i {
+  position: absolute;
+  top: -4px;
+  width: 18px;
+  height: 18px;
+  translate: -50%;
+  border: 3px solid var(--ink);
+  border-radius: 50%;
+  background: white;
+}
+
+.course input { display: block; width: 100%; height: 24px; min-height: 0; margin: 0 }
+.segmented, .timekeeping { display: flex; width: 100% }
+.timekeeping { gap: 6px }
+button { flex: 1 1 0; white-space: nowrap }
+
+@media (width < 560px) {
+  .bridge { grid-template-columns: 1fr; gap: 12px }
+}

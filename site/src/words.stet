@@ -1,0 +1,19 @@
+// How the game's numbers are written for the player.
+import ./rules/planet
+
+pub fn speed(tenths: Int) -> Text { "{tenths / 10}.{tenths % 10} km/h" }
+
+pub fn latitude(tenths: Int) -> Text {
+  degrees = (tenths.abs() + 5) / 10
+  if degrees == 0 { "0°" } else if tenths > 0 { "{degrees}°N" } else { "{degrees}°S" }
+}
+
+pub fn lead(ahead: Int) -> Text {
+  degrees = ahead.abs().ceil_div(planet.degree)
+  if ahead == 0 { return "level with dusk" }
+  if ahead > 0 { "{degrees}° ahead of dusk" } else { "{degrees}° behind dusk" }
+}
+
+expect speed(205) == "20.5 km/h"
+expect latitude(596) == "60°N" and latitude(-4) == "0°" and latitude(-123) == "12°S"
+expect lead(20_001) == "21° ahead of dusk" and lead(-3000) == "3° behind dusk"
