@@ -1,12 +1,10 @@
 @import "stet/look";
 
-@palette { color: #8a6be0 }
+@palette { color: #ffb870 }
 
 :root {
   --font-heading: "Iowan Old Style", Palatino, "Palatino Linotype", Georgia, serif;
   --font-size: 14px;
-  --primary: #ffb870;
-  --primary-foreground: #25142b;
   --ink: #15112c;
   --edge: #ffffff1a;
   --ore: #ffd166;
@@ -16,7 +14,14 @@
   font-variant-numeric: tabular-nums;
 }
 
+/* The game is always dark, so the look's surfaces are given the colors of dusk. */
 main {
+  --background: #15112c;
+  --popover: #211a40;
+  --card: #1c1638;
+  --secondary: #2f2654;
+  --accent: #3a2f66;
+  --muted-foreground: #b9b0d0;
   display: grid;
   grid-template: "logbook stage works" minmax(0, 1fr) / clamp(250px, 21vw, 340px) minmax(0, 1fr) clamp(330px, 27vw, 460px);
   gap: 16px;
@@ -27,7 +32,7 @@ main {
 
 h1 { margin: 0; color: #ffe3c2; font-size: 30px; font-weight: 400; line-height: 1.05 }
 p, dl, dd { margin: 0 }
-small { color: #b9b0d0; font-size: 12px }
+small { color: var(--muted-foreground); font-size: 12px }
 
 .logbook, .stage, .works { display: flex; flex-direction: column; gap: 10px; min-width: 0 }
 .logbook { grid-area: logbook; gap: 16px; overflow-y: auto }
@@ -40,3 +45,23 @@ small { color: #b9b0d0; font-size: 12px }
 
 .panel { padding: 10px 12px; border: 1px solid var(--edge); border-radius: 12px; background: #1c1638b0 }
 .spread { display: flex; justify-content: space-between; align-items: baseline; gap: 8px }
+
+.ore { color: var(--ore) }
+.food { color: var(--food) }
+.alarm { color: var(--alarm) }
+
+.offer {
+  display: grid;
+  flex: 1;
+  grid-template-columns: 26px 1fr auto;
+  gap: 1px 4px;
+  height: auto;
+  padding: 6px 10px;
+  font-weight: 400;
+  line-height: 1.2;
+  text-align: left;
+}
+
+.offer svg { grid-row: span 2; width: 18px; height: 18px }
+.offer > :nth-child(2n + 3) { text-align: right }
+.offer:disabled { opacity: 0.6; background: #ffffff08 }

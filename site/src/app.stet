@@ -1,7 +1,14 @@
 // A game about a rolling city that has to keep pace with twilight.
+import widgets/dialog
 import widgets/tooltips
+import ./rules/game
 import ./views/bridge { Bridge }
 import ./views/pictures { Globe, Portrait }
+import ./views/shipyard { Shipyard }
+import ./views/stores { Stores }
+
+// Nothing on the page gets round the pilot's warning until the player has said yes.
+claim before game.Game.build_despite_warning(_, _) { dialog.confirm returned true }
 
 view Page() {
   <main class="dark">
@@ -14,7 +21,10 @@ view Page() {
     </div>
     <div class="works">
       <Portrait/>
+      <Stores/>
+      <Shipyard/>
     </div>
+    <dialog.ConfirmDialog/>
     <tooltips.Tooltips/>
   </main>
 }

@@ -1,8 +1,12 @@
 // The game that's being played, and the clock that drives it.
+import widgets/dialog
 import ./drawing/scene { Scene }
+import ./rules/deck { Building }
 import ./rules/game { Game }
 import ./rules/helm { Throttle }
 import ./rules/planet
+import ./rules/warning { Warning }
+import ./words
 
 pub var current = Game(Random.below(1_000_000))
 pub var is_paused = true
@@ -13,7 +17,9 @@ var earlier_helm = @current.helm
 var tick_share = 0.0
 pub live moment = Scene(@current, @earlier_helm, @tick_share)
 
-live is_running = not @is_paused and not @current.is_over()
+// The clock waits while a question is open, so that what it says is still true when it's answered.
+live is_asking = build.running or scrap.running
+live is_running = not @is_paused and not @is_asking and not @current.is_over()
 
 task keep_time {
   run while @is_running
@@ -47,4 +53,47 @@ pub fn set_throttle(throttle: Throttle) { @current.set_throttle(throttle) }
 // A course into the polar ice stops at its edge.
 pub fn steer_to(degrees: Int) {
   @current.steer((degrees * 10).clamp(-planet.max_latitude, planet.max_latitude))
+}
+
+pub action build(building: Building) {
+  skip if running
+
+  @current.build(building) catch problem {
+    // A refusal needs no reply, since the shipyard already says what's lacking.
+    Warning(danger) = problem else return
+    if await overrules(danger, "Pilot: this {building.name} is too heavy", "Build anyway") {
+      @current.build_despite_warning(building)
+    }
+  }
+}
+
+pub action scrap(building: Building) {
+  skip if running
+
+  if @current.scrapping_refusal(building) is not none { return }
+  if @current.scrapping_warning(building) is some(danger) {
+    if not await overrules(danger, "Pilot: we need that engine", "Scrap anyway") { return }
+  } else if building == :beacon {
+    if not await dialog.confirm(
+      "Scrap the beacon?",
+      detail: "Its charge will be lost.",
+      accept: "Scrap it",
+      is_destructive: true,
+    ) {
+      return
+    }
+  }
+
+  @current.scrap(building)
+}
+
+fn overrules(danger: Warning, title: Str, accept: Str) -> Bool {
+  detail = words.caution(danger)
+  await dialog.confirm(
+    title,
+    detail: detail,
+    accept: accept,
+    decline: "Hold off",
+    is_destructive: true,
+  )
 }

@@ -1,5 +1,6 @@
 // How the game's numbers are written for the player.
 import ./rules/planet
+import ./rules/warning { Warning }
 
 pub fn speed(tenths: Int) -> Text { "{tenths / 10}.{tenths % 10} km/h" }
 
@@ -12,6 +13,16 @@ pub fn lead(ahead: Int) -> Text {
   degrees = ahead.abs().ceil_div(planet.degree)
   if ahead == 0 { return "level with dusk" }
   if ahead > 0 { "{degrees}° ahead of dusk" } else { "{degrees}° behind dusk" }
+}
+
+pub fn caution(danger: Warning) -> Text {
+  dusk = "{speed(planet.dusk_speed(danger.latitude))} at {latitude(danger.latitude)}"
+  "We'd make {speed(danger.speed)}, and dusk makes {dusk}. {remedy(danger.speed)}"
+}
+
+pub fn remedy(top_speed: Int) -> Text {
+  safe = planet.lowest_safe_latitude(top_speed) else return "That's too slow for any latitude."
+  "To keep up, we need more engines or a latitude of {safe / 10}° or higher."
 }
 
 expect speed(205) == "20.5 km/h"

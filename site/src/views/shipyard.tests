@@ -1,0 +1,56 @@
+import test_tabs { css, wait }
+import ../helpers { open_game, text_of }
+
+with test_tabs
+
+test "an engine costs what it says, and gives the speed that it promised" {
+  tab = open_game()
+  expect text_of(tab, "#speeds :is(b, small)")
+    == "23.2 km/h | 20.0 km/h | 310 tonnes | 5 of 24 plots"
+  expect text_of(tab, "[aria-label='Build engine'] > :not(svg)")
+    == "Engine ×2 | 40 ore | Thrust · 60 t | → 29.1 km/h"
+  tab.click("Build engine")
+  expect text_of(tab, "#speeds :is(b, small)")
+    == "29.1 km/h | 20.0 km/h | 370 tonnes | 6 of 24 plots"
+  tab.click("Build workshop")
+  tab.click("Build home")
+  expect text_of(tab, ".stores dd") == "0 | +45 a circuit | 90 | −40 a circuit | 20 | 30 beds"
+  expect tab.is_disabled("Build engine") and tab.is_disabled("Build beacon")
+}
+
+test "the pilot warns before a home that's too heavy, and nothing is bought unless overruled" {
+  tab = open_game()
+  tab.click("Build home")
+  tab.click("Build home")
+  expect tab.has_text(css("dialog"), "We'd make 19.4 km/h, and dusk makes 20.0 km/h at 60°N.")
+  tab.click("Hold off")
+  tab.click("Build home")
+  tab.press("escape")
+  expect text_of(tab, "#ore .amount, #speeds b") == "90 | 21.1 km/h | 20.0 km/h"
+  tab.click("Build home")
+  tab.click("Build anyway")
+  expect text_of(tab, "#ore .amount, #speeds b") == "55 | 19.4 km/h | 20.0 km/h"
+}
+
+test "the pilot warns of the course ahead too, and the clock waits for the answer" {
+  tab = open_game()
+  tab.click("Play")
+  tab.type("Course", "56")
+  tab.click("Build home")
+  expect tab.has_text(css("dialog"), "at 56°N")
+  wait(10s)
+  expect text_of(tab, "#latitude") == "60°N → 56°N"
+  tab.click("Hold off")
+  wait(3s)
+  expect text_of(tab, "#latitude") == "56°N"
+}
+
+test "scrapping lightens the city, and the pilot speaks up for an engine" {
+  tab = open_game()
+  tab.click("Scrap workshop")
+  expect text_of(tab, "#ore .amount, #speeds b") == "135 | 27.6 km/h | 20.0 km/h"
+  tab.click("Scrap engine")
+  tab.click("Scrap anyway")
+  expect text_of(tab, "#ore .amount, #speeds b") == "150 | 18.0 km/h | 20.0 km/h"
+  expect tab.is_disabled("Scrap engine") and tab.is_disabled("Scrap home")
+}
