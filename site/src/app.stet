@@ -2,6 +2,7 @@
 import widgets/dialog
 import widgets/tooltips
 import ./rules/game
+import ./session
 import ./views/bridge { Bridge }
 import ./views/pictures { Globe, Portrait }
 import ./views/shipyard { Shipyard }
@@ -14,6 +15,9 @@ view Page() {
   <main class="dark">
     <div class="logbook">
       <h1>"The City Follows Dusk"</h1>
+      <footer>
+        <button class="ghost small" on.click={session.start_over()}>"New city"</button>
+      </footer>
     </div>
     <div class="stage">
       <Globe/>

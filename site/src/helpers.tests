@@ -1,8 +1,32 @@
-import test_tabs { BrowserTab, css, open_tab }
+import json { Json }
+import test_tabs { BrowserTab, css, open_blank_tab }
+import ./rules/deck { Deck }
+import ./rules/ground { Deposit }
+import ./rules/helm { Helm }
+import ./rules/outposts { Outpost, Trail }
+import ./rules/town { Town }
+
+// A saved game for a test to start from. By default it's a new city on a bare planet.
+pub data Setup is Json {
+  helm: Helm = Helm { latitude: 600, course: 600 },
+  deck: Deck = Deck { engines: 2, homes: 2, workshops: 1 },
+  town: Town = Town { people: 20, ore: 120, food: 90 },
+  trail: Trail = Trail(),
+  deposits: List<Deposit> = [],
+  charge: Int = 0,
+}
+
+pub fn trail_of(outposts: [Outpost]) -> Trail {
+  var trail = Trail()
+  for outpost in outposts { trail.add(outpost) }
+  trail
+}
 
 // Few frames keep the tests quick. The game still plays every tick.
-pub fn open_game() -> BrowserTab {
-  tab = open_tab("/")
+pub fn open_game(from: Setup = Setup {}) -> BrowserTab {
+  tab = open_blank_tab()
+  tab.store(:local, "journey", json.encode(from))
+  tab.visit("/")
   tab.set_frame_rate(5)
   tab
 }

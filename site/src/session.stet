@@ -1,4 +1,5 @@
 // The game that's being played, and the clock that drives it.
+import storage
 import widgets/dialog
 import ./drawing/scene { Scene }
 import ./rules/deck { Building }
@@ -8,7 +9,9 @@ import ./rules/planet
 import ./rules/warning { Warning }
 import ./words
 
-pub var current = Game(Random.below(1_000_000))
+live saved = storage.slot<Game?>("journey", none, on.outside_change: follow_other_tab())
+
+pub var current = @saved.value else new_game()
 pub var is_paused = true
 pub var is_hurrying = false
 
@@ -18,7 +21,7 @@ var tick_share = 0.0
 pub live moment = Scene(@current, @earlier_helm, @tick_share)
 
 // The clock waits while a question is open, so that what it says is still true when it's answered.
-live is_asking = build.running or scrap.running
+live is_asking = build.running or scrap.running or start_over.running
 live is_running = not @is_paused and not @is_asking and not @current.is_over()
 
 task keep_time {
@@ -42,6 +45,49 @@ task keep_time {
 fn play_tick() {
   @earlier_helm = @current.helm
   _ = @current.advance()
+}
+
+fn new_game() -> Game { Game(Random.below(1_000_000)) }
+
+fn take_up(take game: Game) {
+  @current = game
+  @earlier_helm = @current.helm
+  @is_paused = true
+  @is_hurrying = false
+}
+
+// All tabs share one journey. The others pause and follow, so they never save an old one over it.
+fn follow_other_tab() {
+  // A question that's open was about the city as it used to be.
+  build.stop()
+  scrap.stop()
+  if @saved.value is some(game) { take_up(game) }
+}
+
+fn save() {
+  if @saved.value != @current { @saved.set(@current) }
+}
+
+task save_often {
+  loop {
+    await sleep(1s)
+    save()
+  }
+}
+
+task save_on_leaving {
+  loop {
+    await Window.wait_for(["pagehide"])
+    save()
+  }
+}
+
+pub action start_over() {
+  skip if running
+
+  is_sure = @current.is_over()
+    or await dialog.confirm("Abandon this city?", accept: "Abandon it", is_destructive: true)
+  if is_sure { take_up(new_game()) }
 }
 
 pub fn toggle_pause() { @is_paused = not @is_paused }

@@ -1,4 +1,5 @@
 // What the city carries, and the weight and speed that follow from it. Weights are in tonnes.
+import json { Json }
 
 pub const plots = 24
 pub const beds_per_home = 10
@@ -17,7 +18,7 @@ pub table Building | weight: Int | first_price: Int | markup: Int {
 
 pub type Count = Int where 0 <= it <= plots
 
-pub data Deck { engines: Count, homes: Count, workshops: Count, beacons: Count = 0 }
+pub data Deck is Json { engines: Count, homes: Count, workshops: Count, beacons: Count = 0 }
 
 pub fn Deck.count(self, building: Building) -> Count {
   match building {

@@ -1,5 +1,6 @@
 // One game, and every way in which it can change. Other files can read its parts but not write
 // them.
+import json { Json }
 import ./deck { Building, Deck }
 import ./ground { Deposit, Place }
 import ./helm { Helm, Throttle }
@@ -43,6 +44,8 @@ pub type Game {
   claim 0 <= @charge <= full_charge
   claim @deck.engines >= 1 and @deck.beacons <= 1 and @deck.plots_used() <= deck.plots
   claim @town.people <= @deck.beds()
+
+pub Game is Json
 
 pub fn Game.new(seed: Int) -> Game {
   var trail = Trail()

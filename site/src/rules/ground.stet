@@ -1,4 +1,5 @@
 // Places on the planet, and the lodes, springs and wrecks that are scattered over a new one.
+import json { Json }
 import random
 import ./outposts { Kind, Outpost }
 import ./planet { Latitude, circuit, degree }
@@ -7,7 +8,7 @@ pub const deposit_radius = 6 * degree
 const deposit_count = 48
 const wreck_count = 9
 
-pub data Place { longitude: Int, latitude: Latitude }
+pub data Place is Json { longitude: Int, latitude: Latitude }
 
 // How far west of this place the other is, by the shorter way round.
 pub fn Place.longitude_to(self, other: Place) -> Int {
@@ -22,7 +23,7 @@ pub fn Place.is_within(self, radius: Int, other: Place) -> Bool {
 }
 
 // A lode favors mines, and a spring favors seed beds.
-pub data Deposit { favors: Kind, place: Place }
+pub data Deposit is Json { favors: Kind, place: Place }
 
 // Deposits take turns among six belts of latitude, and alternate along each, so that no planet is
 // short of either kind anywhere.

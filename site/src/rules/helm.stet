@@ -1,11 +1,12 @@
 // Where the city is, where it's been told to go, and how it moves in one tick.
+import json { Json }
 import ./planet { Latitude, Zone, dusk_speed, dusk_step }
 
 pub type Throttle = full_ahead | keep_pace | halt
 
 // `distance` is all the longitude that the city has covered, so it goes on growing with each
 // circuit. `course` is the latitude that it's steering for.
-pub data Helm {
+pub data Helm is Json {
   tick: Int = 0,
   distance: Int = 0,
   latitude: Latitude,

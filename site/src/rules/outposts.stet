@@ -1,4 +1,5 @@
 // What's left behind on the ground, and the only way in which its goods come back to the city.
+import json { Json }
 import ./planet { Latitude, circuit }
 
 // The city collects from this far to the north and south of its track.
@@ -13,7 +14,7 @@ pub type Kind = seed_bed | mine | wreck
 
 // `crop` is what the outpost holds once it's ripe. `due` is the distance that the city will have
 // covered when it next draws level, so it gives the longitude too.
-pub data Outpost { kind: Kind, latitude: Latitude, due: Int, planted_at: Int, crop: Int }
+pub data Outpost is Json { kind: Kind, latitude: Latitude, due: Int, planted_at: Int, crop: Int }
   where 0 <= crop <= 1000 and planted_at >= 0
 
 pub fn Outpost.stored(self, tick: Int) -> Int {
@@ -32,6 +33,8 @@ pub fn Outpost.is_reached(self, distance: Int, latitude: Latitude) -> Bool {
 pub type Trail { pub readonly standing: List<Outpost>, sown: Int, spent: Int }
   // Each crop is either still out there or has been collected, and none is counted twice.
   claim @spent + @standing.sum(outpost => outpost.crop) == @sown
+
+pub Trail is Json
 
 pub fn Trail.new() -> Trail { Trail { standing: [], sown: 0, spent: 0 } }
 

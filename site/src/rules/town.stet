@@ -1,4 +1,5 @@
 // The people and their stores, and how each tick changes them.
+import json { Json }
 import ./planet { ticks_per_circuit, ticks_per_second }
 
 // Each person eats this much food in a circuit.
@@ -9,7 +10,13 @@ const ticks_between_starvings = 3 * ticks_per_second
 pub type Amount = Int where it >= 0
 
 // Rates are per circuit, so `dust` and `hunger` carry the fractions from one tick to the next.
-pub data Town { people: Amount, ore: Amount, food: Amount, dust: Amount = 0, hunger: Amount = 0 }
+pub data Town is Json {
+  people: Amount,
+  ore: Amount,
+  food: Amount,
+  dust: Amount = 0,
+  hunger: Amount = 0,
+}
 
 pub fn Town.appetite(self) -> Amount { @people * ration }
 

@@ -1,0 +1,42 @@
+import test_tabs { open_tab, wait }
+import ./helpers { Setup, open_game, text_of }
+import ./rules/town { Town }
+
+with test_tabs
+
+test "a reload brings the city back, paused" {
+  tab = open_game()
+  tab.click("Play")
+  tab.click("Build engine")
+  tab.reload()
+  expect text_of(tab, "#ore .amount, #speeds b") == "80 | 29.1 km/h | 20.0 km/h"
+  expect tab.is_visible("Play")
+}
+
+test "a saved game is used unless it breaks a rule" {
+  (people, ore) = each((20, "777"), (21, "120"))
+  tab = open_game(from: Setup { town: Town { people, ore: 777, food: 0 } })
+  expect text_of(tab, "#ore .amount") == ore
+}
+
+test "a second tab follows the first, and drops a question that's out of date" {
+  first = open_game()
+  second = open_tab("/")
+  second.click("Scrap engine")
+  expect second.is_visible("Scrap anyway")
+  first.click("Build engine")
+  wait(3s)
+  expect not second.is_visible("Scrap anyway")
+  expect text_of(first, "#ore .amount") == "80" and text_of(second, "#ore .amount") == "80"
+}
+
+test "a city is abandoned only after asking" {
+  tab = open_game()
+  tab.click("Build engine")
+  tab.click("New city")
+  tab.click("Cancel")
+  expect text_of(tab, "#ore .amount") == "80"
+  tab.click("New city")
+  tab.click("Abandon it")
+  expect text_of(tab, "#ore .amount") == "120"
+}
