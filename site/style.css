@@ -65,3 +65,7 @@ small { color: var(--muted-foreground); font-size: 12px }
 .offer svg { grid-row: span 2; width: 18px; height: 18px }
 .offer > :nth-child(2n + 3) { text-align: right }
 .offer:disabled { opacity: 0.6; background: #ffffff08 }
+.offer.favored { background: #5b4046; box-shadow: 0 0 0 1.5px var(--ore), 0 0 16px #ffd16666 }
+
+.planting { display: grid; gap: 5px }
+.planting label { margin-top: 3px; font-size: 13px }

@@ -5,6 +5,7 @@ import ./rules/game
 import ./session
 import ./views/bridge { Bridge }
 import ./views/pictures { Globe, Portrait }
+import ./views/planting { Planting }
 import ./views/shipyard { Shipyard }
 import ./views/stores { Stores }
 
@@ -27,6 +28,7 @@ view Page() {
       <Portrait/>
       <Stores/>
       <Shipyard/>
+      <Planting/>
     </div>
     <dialog.ConfirmDialog/>
     <tooltips.Tooltips/>

@@ -1,10 +1,11 @@
 // The game that's being played, and the clock that drives it.
 import storage
 import widgets/dialog
-import ./drawing/scene { Scene }
+import ./drawing/scene { Harvest, Scene }
 import ./rules/deck { Building }
 import ./rules/game { Game }
 import ./rules/helm { Throttle }
+import ./rules/outposts { Kind }
 import ./rules/planet
 import ./rules/warning { Warning }
 import ./words
@@ -14,11 +15,15 @@ live saved = storage.slot<Game?>("journey", none, on.outside_change: follow_othe
 pub var current = @saved.value else new_game()
 pub var is_paused = true
 pub var is_hurrying = false
+var recent_harvests: List<Harvest> = []
+
+live planting_choice = storage.slot("plants-on-deposits", false)
+pub live plants_on_deposits = @planting_choice.value
 
 // The pictures are drawn `tick_share` of the way from the last tick's helm to this one's.
 var earlier_helm = @current.helm
 var tick_share = 0.0
-pub live moment = Scene(@current, @earlier_helm, @tick_share)
+pub live moment = Scene(@current, @recent_harvests, @earlier_helm, @tick_share)
 
 // The clock waits while a question is open, so that what it says is still true when it's answered.
 live is_asking = build.running or scrap.running or start_over.running
@@ -44,7 +49,13 @@ task keep_time {
 
 fn play_tick() {
   @earlier_helm = @current.helm
-  _ = @current.advance()
+  collected = @current.advance()
+  tick = @current.helm.tick
+  for outpost in collected { @recent_harvests.push(Harvest { outpost, tick }) }
+  @recent_harvests.retain(harvest => tick - harvest.tick < 3 * planet.ticks_per_second)
+  for kind in [Kind.mine, Kind.seed_bed] {
+    if @plants_on_deposits and @current.is_on_deposit(kind) { plant(kind) }
+  }
 }
 
 fn new_game() -> Game { Game(Random.below(1_000_000)) }
@@ -52,6 +63,7 @@ fn new_game() -> Game { Game(Random.below(1_000_000)) }
 fn take_up(take game: Game) {
   @current = game
   @earlier_helm = @current.helm
+  @recent_harvests = []
   @is_paused = true
   @is_hurrying = false
 }
@@ -99,6 +111,12 @@ pub fn set_throttle(throttle: Throttle) { @current.set_throttle(throttle) }
 // A course into the polar ice stops at its edge.
 pub fn steer_to(degrees: Int) {
   @current.steer((degrees * 10).clamp(-planet.max_latitude, planet.max_latitude))
+}
+
+pub fn set_planting_on_deposits(is_on: Bool) { @planting_choice.set(is_on) }
+
+pub fn plant(kind: Kind) {
+  if @current.planting_refusal(kind) is none { @current.plant(kind) }
 }
 
 pub action build(building: Building) {

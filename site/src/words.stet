@@ -1,4 +1,5 @@
 // How the game's numbers are written for the player.
+import ./rules/outposts { Kind }
 import ./rules/planet
 import ./rules/warning { Warning }
 
@@ -13,6 +14,16 @@ pub fn lead(ahead: Int) -> Text {
   degrees = ahead.abs().ceil_div(planet.degree)
   if ahead == 0 { return "level with dusk" }
   if ahead > 0 { "{degrees}° ahead of dusk" } else { "{degrees}° behind dusk" }
+}
+
+pub table outpost(kind: Kind) -> Str {
+  :seed_bed => "Seed bed"
+  :mine     => "Mine"
+  :wreck    => "Wreck"
+}
+
+pub fn goods(kind: Kind, amount: Int) -> Text {
+  if kind == :seed_bed { "{amount} food" } else { "{amount} ore" }
 }
 
 pub fn caution(danger: Warning) -> Text {

@@ -5,6 +5,7 @@ import ./camera { Camera }
 import ./city
 import ./color { Color }
 import ./guides
+import ./markers
 import ./scene { Scene }
 import ./shapes { Pen }
 import ./terrain { Facet }
@@ -15,7 +16,10 @@ pub fn draw(pen: Pen, width: F64, height: F64, scene: Scene, facets: [Facet]) {
   draw_air(pen, camera)
   terrain.draw(pen, camera, facets, scene.dusk())
   guides.draw(pen, camera, scene)
+  markers.draw(pen, camera, scene)
+  if not scene.game.is_over() { guides.draw_course(pen, camera, scene) }
   draw_city(pen, camera, scene)
+  markers.draw_harvests(pen, camera, scene)
 }
 
 fn draw_city(pen: Pen, camera: Camera, scene: Scene) {

@@ -27,8 +27,6 @@ pub fn draw(pen: Pen, camera: Camera, scene: Scene) {
     draw_belt(pen, camera, scene, degrees_north(game.tropics), "#b4fff0")
     caption(pen, camera.spot(scene.longitude, 0.0), "THE TROPICS", "#b4fff0")
   }
-
-  if not scene.game.is_over() { draw_course(pen, camera, scene) }
 }
 
 fn draw_twilight(pen: Pen, camera: Camera, scene: Scene) {
@@ -62,7 +60,7 @@ fn draw_belt(pen: Pen, camera: Camera, scene: Scene, latitude: F64, color: Str) 
 }
 
 // Each dot is a place that the city will pass, colored by whether it will be safe when it does.
-fn draw_course(pen: Pen, camera: Camera, scene: Scene) {
+pub fn draw_course(pen: Pen, camera: Camera, scene: Scene) {
   for future in scene.game.helm.forecast(scene.game.deck.top_speed(), forecast_ticks) {
     if future.tick % 12 != 0 { continue }
     spot = camera.spot(degrees_west(future.distance), degrees_north(future.latitude))

@@ -1,0 +1,48 @@
+// The buttons that leave a mine or a seed bed where the city is.
+import icons { Icon }
+import ../rules/outposts { Kind }
+import ../session
+import ../words
+
+pub view Planting() {
+  <section class="panel planting" aria-label="Planting">
+    <PlantButton kind={:mine} icon={icons.pickaxe} deposit="lode"/>
+    <PlantButton kind={:seed_bed} icon={icons.sprout} deposit="spring"/>
+    <label>
+      <input
+        type="checkbox"
+        role="switch"
+        checked={session.plants_on_deposits}
+        on.change={session.set_planting_on_deposits(checked)}
+      />
+      "Plant on every lode and spring we cross"
+    </label>
+  </section>
+}
+
+view PlantButton(kind: Kind, icon: icons.Drawing, deposit: Str) {
+  live refusal = session.current.planting_refusal(kind)
+  live is_favored = session.current.is_on_deposit(kind)
+
+  <button
+    class="offer"
+    class.favored={@is_favored and @refusal is none}
+    aria-label="Plant {words.outpost(kind).lower_ascii()}"
+    disabled={@refusal is not none}
+    on.click={session.plant(kind)}
+  >
+    <Icon name={icon}/>
+    <b>{words.outpost(kind)}</b>
+    <span class="ore">"{session.current.outpost_price()} ore"</span>
+    <small>
+      if @refusal == :crowded {
+        "Too near another"
+      } else if @is_favored {
+        "On a {deposit}: ×3"
+      } else {
+        "Best on a {deposit}"
+      }
+    </small>
+    <small>"yields {words.goods(kind, session.current.crop_here(kind))}"</small>
+  </button>
+}
