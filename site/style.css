@@ -41,6 +41,7 @@ small { color: var(--muted-foreground); font-size: 12px }
 .stage > :not(canvas) { width: min(100%, 680px); margin-inline: auto }
 
 .globe { flex: 1 1 0; width: 100%; min-height: 0; cursor: crosshair; touch-action: none }
+.chart { width: 100%; height: 104px; border-radius: 8px }
 .portrait { flex: 1 0 130px; width: 100%; min-height: 0; max-height: clamp(210px, 17vw, 290px); border-radius: 12px }
 
 .panel { padding: 10px 12px; border: 1px solid var(--edge); border-radius: 12px; background: #1c1638b0 }
@@ -69,3 +70,11 @@ small { color: var(--muted-foreground); font-size: 12px }
 
 .planting { display: grid; gap: 5px }
 .planting label { margin-top: 3px; font-size: 13px }
+
+.logbook h2 {
+  margin: 0 0 2px;
+  color: var(--muted-foreground);
+  font: 600 11px var(--font-sans);
+  letter-spacing: 0.12em;
+  text-transform: uppercase;
+}

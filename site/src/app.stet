@@ -3,6 +3,7 @@ import widgets/dialog
 import widgets/tooltips
 import ./rules/game
 import ./session
+import ./views/ahead { Ahead }
 import ./views/bridge { Bridge }
 import ./views/pictures { Globe, Portrait }
 import ./views/planting { Planting }
@@ -16,6 +17,7 @@ view Page() {
   <main class="dark">
     <div class="logbook">
       <h1>"The City Follows Dusk"</h1>
+      <Ahead/>
       <footer>
         <button class="ghost small" on.click={session.start_over()}>"New city"</button>
       </footer>

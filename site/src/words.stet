@@ -5,8 +5,12 @@ import ./rules/warning { Warning }
 
 pub fn speed(tenths: Int) -> Text { "{tenths / 10}.{tenths % 10} km/h" }
 
+pub fn whole_degrees(tenths: Int) -> Int {
+  (if tenths < 0 { tenths - 5 } else { tenths + 5 }) / 10
+}
+
 pub fn latitude(tenths: Int) -> Text {
-  degrees = (tenths.abs() + 5) / 10
+  degrees = whole_degrees(tenths).abs()
   if degrees == 0 { "0°" } else if tenths > 0 { "{degrees}°N" } else { "{degrees}°S" }
 }
 

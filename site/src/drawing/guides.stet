@@ -1,13 +1,12 @@
 // The lines that the pilot draws on the globe.
 import browser
 import ../rules/game
+import ../rules/lookout
 import ../rules/planet { Zone }
 import ../words
 import ./camera { Camera, Spot }
 import ./scene { Scene, degrees_north, degrees_west }
 import ./shapes { Pen }
-
-const forecast_ticks = 14 * planet.ticks_per_second
 
 table course_color(zone: Zone) -> Str {
   :day      => "#e01e1e"
@@ -61,8 +60,8 @@ fn draw_belt(pen: Pen, camera: Camera, scene: Scene, latitude: F64, color: Str) 
 
 // Each dot is a place that the city will pass, colored by whether it will be safe when it does.
 pub fn draw_course(pen: Pen, camera: Camera, scene: Scene) {
-  for future in scene.game.helm.forecast(scene.game.deck.top_speed(), forecast_ticks) {
-    if future.tick % 12 != 0 { continue }
+  for future in lookout.path_ahead(scene.game) {
+    if future.tick % 16 != 0 { continue }
     spot = camera.spot(degrees_west(future.distance), degrees_north(future.latitude))
     if spot.depth <= 0.0 { continue }
     shapes.disc(pen, spot.x, spot.y, 3.0, "#2a1638aa")

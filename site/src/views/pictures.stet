@@ -1,13 +1,14 @@
 // The canvases, and the loop that keeps each one painted.
 import browser
 import ../drawing/camera { Camera }
+import ../drawing/chart
 import ../drawing/globe
 import ../drawing/portrait
 import ../drawing/scene { Scene }
 import ../drawing/terrain
 import ../session
 
-type Subject = planet | city
+type Subject = planet | city | circuit
 
 var facets = terrain.make_facets()
 
@@ -41,8 +42,18 @@ fn paint(canvas: HTMLCanvasElement, subject: Subject, frame: Frame) {
   pen.clear_rect(0, 0, frame.width, frame.height)
   match subject {
     :planet => globe.draw(pen, frame.width, frame.height, frame.scene, @facets)
+    :circuit => chart.draw(pen, frame.width, frame.height, frame.scene)
     :city => portrait.draw(pen, frame.width, frame.height, frame.scene)
   }
+}
+
+pub view Chart() {
+  <canvas
+    class="chart"
+    role="img"
+    aria-label="A map of every outpost"
+    on.mount={await keep_painted(element, :circuit)}
+  ></canvas>
 }
 
 pub view Portrait() {

@@ -1,0 +1,37 @@
+// What the city will run into if its orders aren't changed.
+import ./game { Game }
+import ./helm { Helm }
+import ./outposts { Outpost }
+import ./planet { Zone, ticks_per_second }
+
+pub data Sighting { outpost: Outpost, degrees_ahead: Int, is_on_course: Bool }
+pub data Peril { zone: Zone, seconds: Int }
+
+pub fn path_ahead(game: Game) -> List<Helm> {
+  game.helm.forecast(game.deck.top_speed(), 15 * ticks_per_second)
+}
+
+// When the city will next be outside twilight, if that's soon.
+pub fn peril(game: Game) -> Peril? {
+  exposed = try path_ahead(game).first_where(it => it.zone() != :twilight)
+  Peril {
+    zone: exposed.zone(),
+    seconds: (exposed.tick - game.helm.tick).ceil_div(ticks_per_second),
+  }
+}
+
+// The outposts that the city will draw level with first.
+pub fn sightings(game: Game, most: Size) -> List<Sighting> {
+  path = path_ahead(game)
+  var nearest = game.trail.standing.sorted_by(it => it.due)
+  nearest.truncate(most)
+  nearest.map(outpost => {
+    // By the time that it's out of sight, the city should have settled on its course.
+    latitude = path.first_where(it => it.distance >= outpost.due)?.latitude else game.helm.course
+    Sighting {
+      outpost,
+      degrees_ahead: (outpost.due - game.helm.distance).ceil_div(planet.degree),
+      is_on_course: outpost.is_reached(outpost.due, latitude),
+    }
+  })
+}

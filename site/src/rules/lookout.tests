@@ -1,0 +1,15 @@
+test "the first wreck is called on course just when the city goes on to collect it" {
+  var city = Game(1)
+  city.steer(10 * each(40..=70))
+  expected = sightings(city, 1)[0].is_on_course
+  var collected = 0
+  for _ in 0..375 { collected += city.advance().size }
+  expect (collected == 1) == expected
+}
+
+test "a halted city is told when night will reach it" {
+  var city = Game(1)
+  expect peril(city) is none
+  city.set_throttle(:halt)
+  expect peril(city) == Peril { zone: :night, seconds: 5 }
+}
