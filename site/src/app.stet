@@ -6,6 +6,7 @@ import ./session
 import ./views/ahead { Ahead }
 import ./views/bridge { Bridge }
 import ./views/pictures { Globe, Portrait }
+import ./views/pilot { Pilot }
 import ./views/planting { Planting }
 import ./views/shipyard { Shipyard }
 import ./views/stores { Stores }
@@ -17,6 +18,7 @@ view Page() {
   <main class="dark">
     <div class="logbook">
       <h1>"The City Follows Dusk"</h1>
+      <Pilot/>
       <Ahead/>
       <footer>
         <button class="ghost small" on.click={session.start_over()}>"New city"</button>

@@ -9,6 +9,7 @@ import ./rules/outposts { Kind }
 import ./rules/planet
 import ./rules/warning { Warning }
 import ./words
+import ./rules/lookout
 
 live saved = storage.slot<Game?>("journey", none, on.outside_change: follow_other_tab())
 
@@ -45,6 +46,15 @@ task keep_time {
       play_tick()
     }
   }
+}
+
+// Hurrying stops when the pilot first sees danger, so that the countdown is in real seconds.
+live is_in_peril = lookout.peril(@current) is not none
+
+task slow_for_peril {
+  run while @is_in_peril
+
+  @is_hurrying = false
 }
 
 fn play_tick() {

@@ -1,0 +1,37 @@
+import test_tabs { wait }
+import ../helpers { Setup, open_game, text_of }
+import ../rules/deck { Deck }
+import ../rules/helm { Helm }
+import ../rules/town { Town }
+
+with test_tabs
+
+const at_sixty = Helm { latitude: 600, course: 600 }
+
+test "the pilot speaks of what matters most" {
+  (setup, headline) = each(
+    (Setup {}, "Sow for the next circuit"),
+    (Setup { helm: Helm { ..at_sixty, distance: 21_000 } }, "We're burning!"),
+    (
+      Setup { helm: Helm { ..at_sixty, distance: 19_000, throttle: :full_ahead } },
+      "Daylight ahead!",
+    ),
+    (Setup { helm: Helm { latitude: 530, course: 530 } }, "We're slower than dusk"),
+    (Setup { town: Town { people: 20, ore: 0, food: 0 } }, "We're starving!"),
+    (Setup { town: Town { people: 20, ore: 0, food: 79 } }, "Food will run short"),
+    (Setup { deck: Deck { engines: 9, homes: 2, workshops: 0, beacons: 1 } }, "To the tropics"),
+  )
+  expect text_of(open_game(from: setup), ".pilot b") == headline
+}
+
+test "the pilot counts down to night, and the clock stops hurrying" {
+  tab = open_game()
+  tab.click("Hurry")
+  expect tab.attribute("Hurry", "aria-pressed") == "true"
+  tab.click("Halt and dig")
+  expect text_of(tab, ".pilot p") == "5 seconds away. Get the engines going."
+  expect tab.attribute("Hurry", "aria-pressed") == "false"
+  tab.click("Play")
+  wait(5s)
+  expect text_of(tab, ".pilot b") == "We're freezing!"
+}
