@@ -20,7 +20,8 @@ pub fn Color.lit_by(self, light: Color, strength: F64) -> Color {
 }
 
 pub fn Color.css(self, opacity: F64 = 1.0) -> Text {
-  "rgba({channel(@red)},{channel(@green)},{channel(@blue)},{opacity})"
+  rgb = (channel(@red) * 256 + channel(@green)) * 256 + channel(@blue)
+  if opacity >= 1.0 { "#{rgb.hex(6)}" } else { "#{rgb.hex(6)}{channel(opacity * 255.0).hex(2)}" }
 }
 
 fn channel(value: F64) -> Int { value.to_int_clamped(0, 255) }
