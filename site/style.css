@@ -37,8 +37,7 @@ small { color: var(--muted-foreground); font-size: 12px }
 .logbook, .stage, .works { display: flex; flex-direction: column; gap: 10px; min-width: 0 }
 .logbook { grid-area: logbook; gap: 16px; overflow-y: auto }
 .works { grid-area: works; overflow-y: auto }
-.stage { grid-area: stage; gap: 6px }
-.stage > :not(canvas) { width: min(100%, 680px); margin-inline: auto }
+.stage { position: relative; grid-area: stage; gap: 6px }
 
 .globe { flex: 1 1 0; width: 100%; min-height: 0; cursor: crosshair; touch-action: none }
 .chart { width: 100%; height: 104px; border-radius: 8px }

@@ -9,6 +9,11 @@ import ./words
 pub data Advice { headline: Text, detail: Text, is_urgent: Bool = false }
 
 pub fn for_game(city: Game) -> Advice {
+  if city.is_won() {
+    return say("All stop", "It's been an honor. I've always wanted to see a dawn.")
+  }
+
+  if city.is_over() { return say("No answer", "The wheelhouse is empty.") }
   if danger(city) is some(urgent) { return Advice { ..urgent, is_urgent: true } }
   chance(city) else next_step(city)
 }

@@ -1,6 +1,7 @@
 // A game about a rolling city that has to keep pace with twilight.
 import widgets/dialog
 import widgets/tooltips
+import ./views/story { Ending, Goals, Welcome }
 import ./rules/game
 import ./session
 import ./views/ahead { Ahead }
@@ -19,6 +20,7 @@ view Page() {
     <div class="logbook">
       <h1>"The City Follows Dusk"</h1>
       <Pilot/>
+      <Goals/>
       <Ahead/>
       <footer>
         <button class="ghost small" on.click={session.start_over()}>"New city"</button>
@@ -26,6 +28,7 @@ view Page() {
     </div>
     <div class="stage">
       <Globe/>
+      if session.current.is_over() { <Ending/> } else if session.is_waiting_to_begin { <Welcome/> }
       <Bridge/>
     </div>
     <div class="works">

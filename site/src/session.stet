@@ -21,6 +21,12 @@ var recent_harvests: List<Harvest> = []
 live planting_choice = storage.slot("plants-on-deposits", false)
 pub live plants_on_deposits = @planting_choice.value
 
+// The record is in ticks.
+live record = storage.slot<Int?>("quickest-win", none)
+pub live quickest_win = @record.value
+
+pub live is_waiting_to_begin = @is_paused and @current.helm.tick == 0
+
 // The pictures are drawn `tick_share` of the way from the last tick's helm to this one's.
 var earlier_helm = @current.helm
 var tick_share = 0.0
@@ -66,6 +72,13 @@ fn play_tick() {
   for kind in [Kind.mine, Kind.seed_bed] {
     if @plants_on_deposits and @current.is_on_deposit(kind) { plant(kind) }
   }
+}
+
+task keep_record {
+  run while @current.is_won()
+
+  ticks = @current.helm.tick
+  @record.set(min(ticks, @quickest_win else ticks))
 }
 
 fn new_game() -> Game { Game(Random.below(1_000_000)) }

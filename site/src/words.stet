@@ -20,6 +20,11 @@ pub fn lead(ahead: Int) -> Text {
   if ahead > 0 { "{degrees}° ahead of dusk" } else { "{degrees}° behind dusk" }
 }
 
+pub fn circuits(ticks: Int) -> Text {
+  tenths = 10 * ticks / planet.ticks_per_circuit
+  "{tenths / 10}.{tenths % 10} circuits"
+}
+
 pub table outpost(kind: Kind) -> Str {
   :seed_bed => "Seed bed"
   :mine     => "Mine"

@@ -3,6 +3,8 @@
   grid-template-columns: 3fr 2fr;
   gap: 8px 20px;
   align-items: start;
+  width: min(100%, 680px);
+  margin-inline: auto;
 }
 
 .sky {

@@ -34,7 +34,7 @@ test "halting loses ground, and full ahead gains it" {
   expect tab.attribute(throttle, "aria-pressed") == "true"
 }
 
-test "pressing the globe steers, but hovering and pressing space don't" {
+test "pressing the globe steers, but hovering and pressing the sky don't" {
   tab = open_game()
   globe = tab.bounding_box(css(".globe"))
   tab.point_at(css(".globe"), 3.0, 3.0)
@@ -44,6 +44,6 @@ test "pressing the globe steers, but hovering and pressing space don't" {
   // The camera leans 55% of the way to the city's 60 degrees.
   tab.point_at(css(".globe"), globe.width / 2.0, globe.height / 2.0)
   tab.pointer_up()
-  tab.point_at(css(".globe"), globe.width / 2.0, globe.height * 0.8)
+  tab.point_at(css(".globe"), globe.width / 2.0, globe.height * 0.3)
   expect tab.value("Course") == "33"
 }
