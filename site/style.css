@@ -77,3 +77,23 @@ small { color: var(--muted-foreground); font-size: 12px }
   letter-spacing: 0.12em;
   text-transform: uppercase;
 }
+
+/* On a tablet the logbook goes under the globe, with the pilot first. */
+@media (width < 1180px) {
+  main { grid-template: "stage works" max(540px, 74dvh) "logbook works" auto / minmax(0, 1fr) 330px; height: auto; min-height: 100dvh }
+  .logbook h1, .logbook footer { order: 1 }
+}
+
+/* On a phone everything is in one column, with the most urgent things nearest the globe. */
+@media (width < 720px) {
+  main { display: flex; flex-direction: column; gap: 10px; padding: 12px }
+  .logbook, .stage, .works { display: contents }
+  .logbook h1 { order: -3; font-size: 24px; text-align: center }
+  .stores { order: -2 }
+  .stage > * { order: -1 }
+  .globe { flex: none; height: min(100vw - 24px, 60dvh) }
+  .portrait { flex: none; order: 2; height: 200px }
+  .planting { order: 1 }
+  .shipyard { order: 3 }
+  .goals, .ahead, .logbook footer { order: 4; margin-top: 8px }
+}

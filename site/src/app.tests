@@ -9,3 +9,10 @@ test "the globe has day on its left and night on its right" {
   night = tab.color_at(css(".globe"), globe.width / 2.0 + 200.0, globe.height / 2.0)
   expect day.r > 150 and night.r < 50 and night.b > night.r
 }
+
+test "the page fits a phone, a tablet and a laptop" {
+  tab = open_tab("/")
+  tab.resize(each(360, 720, 900, 1180), 700)
+  expect not tab.overflows_horizontally(css("html"))
+  expect not tab.overflows_horizontally(css(".bridge"))
+}

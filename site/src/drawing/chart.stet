@@ -12,7 +12,8 @@ const margin = 25.0
 pub fn draw(pen: Pen, width: F64, height: F64, scene: Scene) {
   for strip in 0..120 {
     ahead = 360.0 - margin - 3.0 * F64(strip)
-    fill = Color(84.0, 70.0, 100.0).lit_by(terrain.light_at(scene.lead + ahead), 1.0).css()
+    light = Color(255.0, 190.0, 170.0).lit_by(terrain.light_at(scene.lead + ahead), 1.0)
+    fill = Color(18.0, 16.0, 46.0).toward(light, 0.28).css()
     box(pen, F64(strip) * width / 120.0, 0.0, width / 60.0, height, fill)
   }
 

@@ -15,9 +15,11 @@ pub fn draw(pen: Pen, width: F64, height: F64, scene: Scene, facets: [Facet]) {
   shapes.stars(pen, width, height, 160, 1.0)
   draw_air(pen, camera)
   terrain.draw(pen, camera, facets, scene.dusk())
-  guides.draw(pen, camera, scene)
-  markers.draw(pen, camera, scene)
-  if not scene.game.is_over() { guides.draw_course(pen, camera, scene) }
+  for deposit in scene.game.deposits { markers.draw_deposit(pen, camera, deposit) }
+  if not scene.game.is_over() { guides.draw(pen, camera, scene) }
+  markers.draw_outposts(pen, camera, scene)
+  if not scene.game.is_over() { guides.draw_captions(pen, camera, scene) }
+  if scene.game.is_won() { draw_beams(pen, camera, scene) }
   draw_city(pen, camera, scene)
   markers.draw_harvests(pen, camera, scene)
 }
@@ -34,6 +36,23 @@ fn draw_city(pen: Pen, camera: Camera, scene: Scene) {
     0.9,
   )
   city.draw(pen, scene, spot.x, spot.y + 10.0 * scale, scale)
+}
+
+fn draw_beams(pen: Pen, camera: Camera, scene: Scene) {
+  spot = camera.spot(scene.longitude, scene.latitude)
+  (x, y, length) = (spot.x, spot.y - 0.12 * camera.radius, 0.85 * camera.radius)
+  light = pen.create_radial_gradient(x, y, 0, x, y, length)
+  light.add_color_stop(0, "#e6fff8dd")
+  light.add_color_stop(1, "#b4fff000")
+  pen.fill_style = light
+  for beam in 0..14 {
+    pen.begin_path()
+    pen.move_to(x, y)
+    pen.arc(x, y, length, tau * F64(beam) / 14.0, tau * (F64(beam) + 0.4) / 14.0)
+    pen.fill()
+  }
+
+  shapes.glow(pen, x, y, length, Color(190.0, 255.0, 240.0), 0.7)
 }
 
 // Faint discs add up to a halo that's gold on the side of the sun, and blue on the other.

@@ -24,8 +24,9 @@ pub fn draw(pen: Pen, camera: Camera, scene: Scene) {
   draw_speed_limit(pen, camera, scene)
   if scene.game.deck.beacons > 0 {
     draw_belt(pen, camera, scene, degrees_north(game.tropics), "#b4fff0")
-    caption(pen, camera.spot(scene.longitude, 0.0), "THE TROPICS", "#b4fff0")
   }
+
+  draw_course(pen, camera, scene)
 }
 
 fn draw_twilight(pen: Pen, camera: Camera, scene: Scene) {
@@ -43,6 +44,16 @@ fn draw_speed_limit(pen: Pen, camera: Camera, scene: Scene) {
   pen.set_line_dash([7, 6])
   draw_belt(pen, camera, scene, degrees_north(limit), "#ff5d73")
   pen.set_line_dash(List<Int>())
+}
+
+// These go on last, so that no marker hides them.
+pub fn draw_captions(pen: Pen, camera: Camera, scene: Scene) {
+  if scene.game.deck.beacons > 0 {
+    caption(pen, camera.spot(scene.longitude - 25.0, 0.0), "THE TROPICS", "#b4fff0")
+  }
+
+  limit = planet.lowest_safe_latitude(scene.game.deck.top_speed()) else return
+  if limit == 0 { return }
   nearer = if scene.latitude < 0.0 { -limit } else { limit }
   spot = camera.spot(scene.longitude - 38.0, degrees_north(nearer))
   caption(
@@ -59,7 +70,7 @@ fn draw_belt(pen: Pen, camera: Camera, scene: Scene, latitude: F64, color: Str) 
 }
 
 // Each dot is a place that the city will pass, colored by whether it will be safe when it does.
-pub fn draw_course(pen: Pen, camera: Camera, scene: Scene) {
+fn draw_course(pen: Pen, camera: Camera, scene: Scene) {
   for future in lookout.path_ahead(scene.game) {
     if future.tick % 16 != 0 { continue }
     spot = camera.spot(degrees_west(future.distance), degrees_north(future.latitude))

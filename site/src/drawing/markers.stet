@@ -16,8 +16,7 @@ pub table color_of(kind: Kind) -> Str {
   :wreck    => "#e4dcff"
 }
 
-pub fn draw(pen: Pen, camera: Camera, scene: Scene) {
-  for deposit in scene.game.deposits { draw_deposit(pen, camera, deposit) }
+pub fn draw_outposts(pen: Pen, camera: Camera, scene: Scene) {
   for outpost in scene.game.trail.standing {
     draw_at(
       pen,
@@ -52,7 +51,7 @@ fn spot_of(camera: Camera, place: Place) -> Spot {
   camera.spot(degrees_west(place.longitude), degrees_north(place.latitude))
 }
 
-fn draw_deposit(pen: Pen, camera: Camera, deposit: Deposit) {
+pub fn draw_deposit(pen: Pen, camera: Camera, deposit: Deposit) {
   depth = spot_of(camera, deposit.place).depth
   if depth < 0.1 { return }
   is_lode = deposit.favors == :mine

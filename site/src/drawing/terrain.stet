@@ -9,6 +9,8 @@ pub data Facet { a: Vector, b: Vector, c: Vector, longitude: F64, tint: Color, s
 
 // The light, by degrees ahead of dusk. It changes sharply at 20, where twilight ends.
 const daylight: List<(F64, Color)> = [
+  (-180.0, Color(170.0, 110.0, 160.0)),
+  (-160.0, Color(16.0, 22.0, 58.0)),
   (-75.0, Color(16.0, 22.0, 58.0)),
   (-22.0, Color(42.0, 60.0, 134.0)),
   (-18.0, Color(104.0, 86.0, 178.0)),
@@ -17,6 +19,8 @@ const daylight: List<(F64, Color)> = [
   (18.0, Color(296.0, 178.0, 144.0)),
   (22.0, Color(345.0, 250.0, 165.0)),
   (70.0, Color(400.0, 340.0, 250.0)),
+  (155.0, Color(345.0, 250.0, 165.0)),
+  (180.0, Color(170.0, 110.0, 160.0)),
 ]
 
 pub fn light_at(lead: F64) -> Color {

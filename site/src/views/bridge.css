@@ -31,6 +31,6 @@
 .timekeeping { gap: 6px }
 button { flex: 1 1 0; white-space: nowrap }
 
-@media (width < 560px) {
-  .bridge { grid-template-columns: 1fr; gap: 12px }
+@media (width < 900px) {
+  .bridge { grid-template-columns: 1fr }
 }

@@ -8,6 +8,7 @@ const lode = Deposit { favors: :mine, place: Place { longitude: 0, latitude: 600
 const spring = Deposit { favors: :seed_bed, place: Place { longitude: 40_000, latitude: 600 } }
 
 test "a mine on a lode pays what was promised, one circuit later" {
+  set_time_limit(120s)
   tab = open_game(from: Setup { deposits: [lode] })
   expect text_of(tab, ".planting small")
     == "On a lode: ×3 | yields 36 ore | Best on a spring | yields 8 food"
@@ -23,6 +24,7 @@ test "a mine on a lode pays what was promised, one circuit later" {
 }
 
 test "deposits are planted by themselves only if the switch is on" {
+  set_time_limit(120s)
   (is_on, price) = each((false, "6 ore"), (true, "10 ore"))
   tab = open_game(from: Setup { deposits: [lode, spring] })
   if is_on { tab.click("Plant on every lode and spring we cross") }

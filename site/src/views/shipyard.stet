@@ -41,7 +41,7 @@ fn icon(building: Building) -> icons.Drawing {
 }
 
 pub view Shipyard() {
-  <section class="panel" aria-label="Shipyard">
+  <section class="panel shipyard" aria-label="Shipyard">
     <SpeedGauge/>
     for building in Building.all {
       <div class="listing">

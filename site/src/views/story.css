@@ -13,8 +13,12 @@
   text-align: center;
 }
 
-.story h2 { margin: 0; color: #ffe3c2; font-size: 23px; font-weight: 400 }
+.story h2 { margin: 0; color: #ffe3c2; font: 25px/1.15 var(--font-heading) }
 .story button { padding-inline: 28px }
 
 .goals { display: grid; gap: 5px }
 progress { display: block; width: 100%; height: 4px }
+
+@media (width < 900px) {
+  .story { position: static; width: auto; translate: none }
+}
