@@ -36,6 +36,7 @@ small { color: var(--muted-foreground); font-size: 12px }
 
 .logbook, .stage, .works { display: flex; flex-direction: column; gap: 10px; min-width: 0 }
 .logbook { grid-area: logbook; gap: 16px; overflow-y: auto }
+.logbook footer { display: flex; justify-content: space-between; margin-top: auto }
 .works { grid-area: works; overflow-y: auto }
 .stage { position: relative; grid-area: stage; gap: 6px }
 
@@ -64,6 +65,7 @@ small { color: var(--muted-foreground); font-size: 12px }
 
 .offer svg { grid-row: span 2; width: 18px; height: 18px }
 .offer > :nth-child(2n + 3) { text-align: right }
+.offer kbd { padding: 0 4px; font-size: 10px; line-height: 1.3 }
 .offer:disabled { opacity: 0.6; background: #ffffff08 }
 .offer.favored { background: #5b4046; box-shadow: 0 0 0 1.5px var(--ore), 0 0 16px #ffd16666 }
 

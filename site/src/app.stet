@@ -2,10 +2,12 @@
 import widgets/dialog
 import widgets/tooltips
 import ./views/story { Ending, Goals, Welcome }
+import ./commands
 import ./rules/game
 import ./session
 import ./views/ahead { Ahead }
 import ./views/bridge { Bridge }
+import ./views/help { Help }
 import ./views/pictures { Globe, Portrait }
 import ./views/pilot { Pilot }
 import ./views/planting { Planting }
@@ -16,13 +18,14 @@ import ./views/stores { Stores }
 claim before game.Game.build_despite_warning(_, _) { dialog.confirm returned true }
 
 view Page() {
-  <main class="dark">
+  <main class="dark" on.keydown={commands.press(event)}>
     <div class="logbook">
       <h1>"The City Follows Dusk"</h1>
       <Pilot/>
       <Goals/>
       <Ahead/>
       <footer>
+        <Help/>
         <button class="ghost small" on.click={session.start_over()}>"New city"</button>
       </footer>
     </div>

@@ -125,6 +125,8 @@ pub action start_over() {
   if is_sure { take_up(new_game()) }
 }
 
+pub fn pause() { @is_paused = true }
+
 pub fn toggle_pause() { @is_paused = not @is_paused }
 
 pub fn toggle_hurry() { @is_hurrying = not @is_hurrying }

@@ -77,6 +77,9 @@ view Course() {
 view Timekeeping() {
   <div class="timekeeping">
     <button
+      data-tip="Orders still work while paused"
+      data-tip-keys="P"
+      data-tip-side="top"
       class.primary={session.is_paused}
       disabled={session.current.is_over()}
       on.click={session.toggle_pause()}

@@ -6,8 +6,8 @@ import ../words
 
 pub view Planting() {
   <section class="panel planting" aria-label="Planting">
-    <PlantButton kind={:mine} icon={icons.pickaxe} deposit="lode"/>
-    <PlantButton kind={:seed_bed} icon={icons.sprout} deposit="spring"/>
+    <PlantButton kind={:mine} icon={icons.pickaxe} deposit="lode" shortcut="M"/>
+    <PlantButton kind={:seed_bed} icon={icons.sprout} deposit="spring" shortcut="S"/>
     <label>
       <input
         type="checkbox"
@@ -20,7 +20,7 @@ pub view Planting() {
   </section>
 }
 
-view PlantButton(kind: Kind, icon: icons.Drawing, deposit: Str) {
+view PlantButton(kind: Kind, icon: icons.Drawing, deposit: Str, shortcut: Str) {
   live refusal = session.current.planting_refusal(kind)
   live is_favored = session.current.is_on_deposit(kind)
 
@@ -32,7 +32,7 @@ view PlantButton(kind: Kind, icon: icons.Drawing, deposit: Str) {
     on.click={session.plant(kind)}
   >
     <Icon name={icon}/>
-    <b>{words.outpost(kind)}</b>
+    <b>"{words.outpost(kind)} " <kbd class="wide-only">{shortcut}</kbd></b>
     <span class="ore">"{session.current.outpost_price()} ore"</span>
     <small>
       if @refusal == :crowded {

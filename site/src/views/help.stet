@@ -1,0 +1,57 @@
+import widgets/dialog
+import widgets/shortcuts
+import ../commands
+import ../session
+
+pub view Help() {
+  var is_open = false
+
+  <button
+    class="ghost small"
+    on.click={
+      session.pause()
+      @is_open = true
+    }
+  >
+    "How to play"
+  </button>
+  if @is_open {
+    <dialog.Dialog class="help" aria-label="The pilot's handbook" on.close={@is_open = false}>
+      <div class="spread">
+        <h3>"The pilot's handbook"</h3>
+        <button class="small" on.click={@is_open = false}>"Close"</button>
+      </div>
+      <div class="pages">
+        <Handbook/>
+        <shortcuts.Sheet commands={commands.all}/>
+      </div>
+    </dialog.Dialog>
+  }
+}
+
+view Handbook() {
+  <div class="stack">
+    <p>
+      <b>"Stay in twilight. "</b>
+      "Dusk circles the planet in 72 seconds, so it's fastest at the equator, where the ground is "
+      "richest. Between the dashed red lines it's faster than you. The dots show your course, and "
+      "turn blue where you'd freeze or red where you'd burn."
+    </p>
+    <p>
+      <b>"Mind your weight. "</b>
+      "Your speed is your engines' thrust over your weight. Homes bring people, who dig ore and eat "
+      "food. Each workshop adds as much ore again as they dig by hand."
+    </p>
+    <p>
+      <b>"Sow for the next circuit. "</b>
+      "Mines yield triple on gold lodes, and seed beds on blue springs. Pass within 5° of one, or of "
+      "a wreck, to collect it, and then it's gone. Miss it, and it waits another circuit."
+    </p>
+    <p>
+      <b>"Light the beacon. "</b>
+      "It needs 80 people to raise, and 72 seconds of twilight within 20° of the equator. If it makes "
+      "you too slow, gain a lead, dive, and climb out before night falls. Or scrap workshops for engines."
+    </p>
+    <p class="muted">"You can give any order while the game is paused."</p>
+  </div>
+}
