@@ -5,6 +5,7 @@ import ./views/story { Ending, Goals, Welcome }
 import ./commands
 import ./rules/game
 import ./session
+import ./sound
 import ./views/ahead { Ahead }
 import ./views/bridge { Bridge }
 import ./views/help { Help }
@@ -26,6 +27,9 @@ view Page() {
       <Ahead/>
       <footer>
         <Help/>
+        <button class="ghost small" aria-pressed={sound.is_on} on.click={sound.toggle()}>
+          "Sound"
+        </button>
         <button class="ghost small" on.click={session.start_over()}>"New city"</button>
       </footer>
     </div>

@@ -8,6 +8,7 @@ import ./rules/helm { Throttle }
 import ./rules/outposts { Kind }
 import ./rules/planet
 import ./rules/warning { Warning }
+import ./sound
 import ./words
 import ./rules/lookout
 
@@ -61,11 +62,13 @@ task slow_for_peril {
   run while @is_in_peril
 
   @is_hurrying = false
+  sound.play(:alarm)
 }
 
 fn play_tick() {
   @earlier_helm = @current.helm
   collected = @current.advance()
+  if not collected.is_empty() { sound.play(:harvested) }
   tick = @current.helm.tick
   for outpost in collected { @recent_harvests.push(Harvest { outpost, tick }) }
   @recent_harvests.retain(harvest => tick - harvest.tick < 3 * planet.ticks_per_second)
@@ -77,6 +80,7 @@ fn play_tick() {
 task keep_record {
   run while @current.is_won()
 
+  sound.play(:triumph)
   ticks = @current.helm.tick
   @record.set(min(ticks, @quickest_win else ticks))
 }
@@ -141,7 +145,9 @@ pub fn steer_to(degrees: Int) {
 pub fn set_planting_on_deposits(is_on: Bool) { @planting_choice.set(is_on) }
 
 pub fn plant(kind: Kind) {
-  if @current.planting_refusal(kind) is none { @current.plant(kind) }
+  if @current.planting_refusal(kind) is not none { return }
+  @current.plant(kind)
+  sound.play(:planted)
 }
 
 pub action build(building: Building) {
@@ -150,10 +156,12 @@ pub action build(building: Building) {
   @current.build(building) catch problem {
     // A refusal needs no reply, since the shipyard already says what's lacking.
     Warning(danger) = problem else return
-    if await overrules(danger, "Pilot: this {building.name} is too heavy", "Build anyway") {
-      @current.build_despite_warning(building)
-    }
+    title = "Pilot: this {building.name} is too heavy"
+    if not await overrules(danger, title, "Build anyway") { return }
+    @current.build_despite_warning(building)
   }
+
+  sound.play(:built)
 }
 
 pub action scrap(building: Building) {
