@@ -5,12 +5,12 @@ import ./drawing/scene { Harvest, Scene }
 import ./rules/deck { Building }
 import ./rules/game { Game }
 import ./rules/helm { Throttle }
+import ./rules/lookout
 import ./rules/outposts { Kind }
 import ./rules/planet
 import ./rules/warning { Warning }
 import ./sound
 import ./words
-import ./rules/lookout
 
 live saved = storage.slot<Game?>("journey", none, on.outside_change: follow_other_tab())
 
@@ -145,8 +145,8 @@ pub fn steer_to(degrees: Int) {
 pub fn set_planting_on_deposits(is_on: Bool) { @planting_choice.set(is_on) }
 
 pub fn plant(kind: Kind) {
-  if @current.planting_refusal(kind) is not none { return }
-  @current.plant(kind)
+  // A refusal needs no reply, since the button is already disabled.
+  @current.plant(kind) catch _ { return }
   sound.play(:planted)
 }
 
@@ -168,20 +168,17 @@ pub action scrap(building: Building) {
   skip if running
 
   if @current.scrapping_refusal(building) is not none { return }
-  if @current.scrapping_warning(building) is some(danger) {
-    if not await overrules(danger, "Pilot: we need that engine", "Scrap anyway") { return }
-  } else if building == :beacon {
-    if not await dialog.confirm(
-      "Scrap the beacon?",
-      detail: "Its charge will be lost.",
-      accept: "Scrap it",
-      is_destructive: true,
-    ) {
-      return
-    }
+  if await agrees_to_scrap(building) { @current.scrap(building) }
+}
+
+fn agrees_to_scrap(building: Building) -> Bool {
+  if building == :beacon {
+    question = "Scrap the beacon, and lose its charge?"
+    return await dialog.confirm(question, accept: "Scrap it", is_destructive: true)
   }
 
-  @current.scrap(building)
+  danger = @current.scrapping_warning(building) else return true
+  await overrules(danger, "Pilot: we need that engine", "Scrap anyway")
 }
 
 fn overrules(danger: Warning, title: Str, accept: Str) -> Bool {
