@@ -12,7 +12,7 @@ import ./warning { Warning }
 // Halting multiplies the ore that's dug by this, and so does a deposit an outpost's crop.
 pub const bonus = 3
 
-// This is a deposit's width, so each has room for only one outpost.
+// This is a deposit's width, so that one can't be packed with outposts.
 const outpost_spacing = 2 * ground.deposit_radius
 
 // It takes this many people to raise the beacon. It charges only in the twilight of the tropics,
@@ -90,6 +90,11 @@ pub fn Game.advance(edit self) -> List<Outpost> {
     result.is_empty() and identical(self, old self)
   } else {
     result == (old @trail.standing).filter(it => it.is_reached(@helm.distance, @helm.latitude))
+  }
+
+  // The city is held to the speed that its own engines and weight allow.
+  claim if not old @is_over() and @deck.top_speed() < planet.dusk_speed(old @helm.latitude) {
+    @helm.distance - old @helm.distance < planet.dusk_step
   }
 
   // Food comes from nowhere but the seed beds that were just collected.
@@ -185,6 +190,11 @@ pub fn Game.building_warning(self, building: Building) -> Warning? {
 // Fails with the pilot's Warning, if there is one.
 pub fn Game.build(edit self, building: Building) {
   claim if fails { identical(self, old self) } else { @deck == (old @deck).plus(building) }
+
+  // The pilot doesn't cry wolf.
+  claim if old @building_refusal(building) is none {
+    succeeds or not warning.keeps_up_all_the_way((old @deck).plus(building), @helm)
+  }
 
   // A purchase that slows the city only goes through if it can still keep up with dusk.
   claim if @deck.top_speed() < old @deck.top_speed() {
