@@ -16,3 +16,11 @@ test "the page fits a phone, a tablet and a laptop" {
   expect not tab.overflows_horizontally(css("html"))
   expect not tab.overflows_horizontally(css(".bridge"))
 }
+
+test "pressing things at random breaks nothing" {
+  set_time_limit(120s)
+  tab = open_tab("/")
+  tab.set_frame_rate(4)
+  tab.run_random_steps(60)
+  expect tab.count(css("canvas")) == 3
+}

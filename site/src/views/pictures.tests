@@ -1,0 +1,31 @@
+import test_tabs { TestColor, css }
+import ../helpers { Setup, open_game, trail_of }
+import ../rules/helm { Helm }
+import ../rules/outposts { Outpost }
+
+with test_tabs
+
+test "a half ripe mine is drawn where it lies, with half of its ring" {
+  tab = open_game(from: Setup {
+    helm: Helm { tick: 1800, distance: 360_000, latitude: 0, course: 0 },
+    trail: trail_of([
+      Outpost { kind: :mine, latitude: 300, due: 400_000, planted_at: 1050, crop: 50 },
+    ]),
+  })
+
+  // The mine is 30 degrees to the west and to the north of the point that the camera faces.
+  box = tab.bounding_box(css(".globe"))
+  radius = 0.46 * min(box.width, box.height)
+  (x, y) = (box.width / 2.0 - 0.433 * radius, box.height / 2.0 - 0.5 * radius)
+  ring = 11.0 * 0.9 * (0.3 + radius / 380.0)
+  expect tab.color_at(css(".globe"), x + ring, y) == TestColor { r: 255, g: 209, b: 102, a: 255 }
+  expect tab.color_at(css(".globe"), x - ring, y).r < 100
+}
+
+test "the sky over the city, and the gauge's marker, show how it stands to dusk" {
+  (distance, marker, is_dark) = each((375_000, 0.25, false), (345_000, 0.75, true))
+  tab = open_game(from: Setup { helm: Helm { tick: 1800, distance, latitude: 600, course: 600 } })
+  expect (tab.color_at(css(".portrait"), 320.0, 4.0).r < 60) == is_dark
+  (gauge, dot) = (tab.bounding_box(css(".sky")), tab.bounding_box(css(".sky i")))
+  expect (dot.x + dot.width / 2.0).is_near(gauge.x + marker * gauge.width, 1.0)
+}
