@@ -22,12 +22,12 @@ pub fn peril(game: Game) -> Peril? {
 
 // The outposts that the city will draw level with first.
 pub fn sightings(game: Game, most: Size) -> List<Sighting> {
-  path = path_ahead(game)
+  // The city turns by a tenth of a degree in each tick.
+  turn = game.helm.forecast(game.deck.top_speed(), (game.helm.course - game.helm.latitude).abs())
   var nearest = game.trail.standing.sorted_by(it => it.due)
   nearest.truncate(most)
   nearest.map(outpost => {
-    // By the time that it's out of sight, the city should have settled on its course.
-    latitude = path.first_where(it => it.distance >= outpost.due)?.latitude else game.helm.course
+    latitude = turn.first_where(it => it.distance >= outpost.due)?.latitude else game.helm.course
     Sighting {
       outpost,
       degrees_ahead: (outpost.due - game.helm.distance).ceil_div(planet.degree),

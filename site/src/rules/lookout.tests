@@ -13,3 +13,15 @@ test "a halted city is told when night will reach it" {
   city.set_throttle(:halt)
   expect peril(city) == Peril { zone: :night, seconds: 5 }
 }
+
+test "a wreck isn't on course if the turn toward it would take too long" {
+  var city = Game(each(1..=20))
+
+  // This one is 95 degrees ahead, and a city that keeps pace can turn by only half of that.
+  wreck = sightings(city, 2)[1].outpost
+  for _ in 0..2 { city.build(:engine) }
+  city.scrap(:workshop)
+  city.steer(wreck.latitude)
+  if wreck.latitude < 50 { expect not sightings(city, 2)[1].is_on_course }
+  if wreck.latitude >= 100 { expect sightings(city, 2)[1].is_on_course }
+}
