@@ -1,4 +1,4 @@
-import test_tabs { TestColor, css }
+import test_tabs { BrowserTab, TestColor, css }
 import ../helpers { Setup, open_game, trail_of }
 import ../rules/helm { Helm }
 import ../rules/outposts { Outpost }
@@ -28,4 +28,23 @@ test "the sky over the city, and the gauge's marker, show how it stands to dusk"
   expect (tab.color_at(css(".portrait"), 320.0, 4.0).r < 60) == is_dark
   (gauge, dot) = (tab.bounding_box(css(".sky")), tab.bounding_box(css(".sky i")))
   expect (dot.x + dot.width / 2.0).is_near(gauge.x + marker * gauge.width, 1.0)
+}
+
+// The color at a point that's given in radii from the middle of the globe.
+fn globe_color(tab: BrowserTab, right: F64, down: F64) -> TestColor {
+  box = tab.bounding_box(css(".globe"))
+  radius = 0.46 * min(box.width, box.height)
+  tab.color_at(css(".globe"), box.width / 2.0 + right * radius, box.height / 2.0 + down * radius)
+}
+
+test "night covers the ground just behind a city that lags, but not one that leads" {
+  (distance, is_dark) = each((375_000, false), (345_000, true))
+  tab = open_game(from: Setup { helm: Helm { tick: 1800, distance, latitude: 0, course: 0 } })
+  expect (globe_color(tab, 0.5, 0.1).r < 50) == is_dark
+}
+
+test "the dashed red line lies at 55 degrees, where a new city just keeps up" {
+  tab = open_game(from: Setup { helm: Helm { tick: 1, latitude: 0, course: 0 } })
+  sine = 0.819
+  expect [0.4, 0.412, 0.424, 0.436].any(right => globe_color(tab, right, sine).r > 150)
 }

@@ -1,5 +1,5 @@
 import test_tabs { css, wait }
-import ../helpers { open_game, text_of }
+import ../helpers { Setup, open_game, text_of }
 
 with test_tabs
 
@@ -53,4 +53,22 @@ test "scrapping lightens the city, and the pilot speaks up for an engine" {
   tab.click("Scrap anyway")
   expect text_of(tab, "#ore .amount, #speeds b") == "150 | 18.0 km/h | 20.0 km/h"
   expect tab.is_disabled("Scrap engine") and tab.is_disabled("Scrap home")
+}
+
+test "the gauge's bar is the city's speed and its mark is dusk's, out of 60 km/h" {
+  tab = open_game()
+  gauge = tab.bounding_box(css(".gauge"))
+  expect tab.bounding_box(css(".gauge div")).width.is_near(gauge.width * 23.2 / 60.0, 1.0)
+  expect tab.bounding_box(css(".gauge i")).x.is_near(gauge.x + gauge.width / 3.0, 1.0)
+}
+
+test "the beacon and its charge are scrapped only after asking" {
+  carried = deck.Deck { engines: 9, homes: 2, workshops: 0, beacons: 1 }
+  tab = open_game(from: Setup { deck: carried, charge: 900 })
+  tab.click("Scrap beacon")
+  tab.click("Cancel")
+  expect text_of(tab, ".goals small, #ore .amount") == "✓ done | ✓ done | 50% | 120"
+  tab.click("Scrap beacon")
+  tab.click("Scrap it")
+  expect text_of(tab, ".goals small, #ore .amount") == "25% | 0% | 0% | 420"
 }
