@@ -97,6 +97,14 @@ pub fn Game.advance(edit self) -> List<Outpost> {
     @helm.distance - old @helm.distance < planet.dusk_step
   }
 
+  // A city that can keep pace, and is told to, stays in twilight, where nobody who's fed dies.
+  claim if @helm.throttle == :keep_pace
+      and @deck.top_speed() >= planet.dusk_speed(old @helm.latitude) {
+    old @helm.zone() != :twilight or @helm.zone() == :twilight
+  }
+
+  claim if @helm.zone() == :twilight and @town.food > 0 { @town.people >= old @town.people }
+
   // Food comes from nowhere but the seed beds that were just collected.
   claim @town.food <= old @town.food + food_in(result, @helm.tick)
 
@@ -113,6 +121,7 @@ pub fn Game.advance(edit self) -> List<Outpost> {
 fn Game.harvest(edit self) -> List<Outpost> {
   claim @town.food == old @town.food + food_in(result, @helm.tick)
   claim @town.ore == old @town.ore + ore_in(result, @helm.tick)
+  claim @trail.standing == outposts.left_behind(old @trail.standing, @helm.distance, @helm.latitude)
 
   collected = @trail.collect(@helm.distance, @helm.latitude)
   for outpost in collected {

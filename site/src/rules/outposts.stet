@@ -81,7 +81,7 @@ pub fn Trail.collect(edit self, distance: Int, latitude: Latitude) -> List<Outpo
   reached
 }
 
-spec fn left_behind(outposts: [Outpost], distance: Int, latitude: Latitude) -> [Outpost] {
+pub spec fn left_behind(outposts: [Outpost], distance: Int, latitude: Latitude) -> [Outpost] {
   outposts.flat_map(it => if it.is_reached(distance, latitude) {
     []
   } else {
