@@ -3,7 +3,7 @@
 import json { Json }
 import ./deck { Building, Deck }
 import ./ground { Deposit, Place }
-import ./helm { Helm, Throttle }
+import ./helm { Helm, Throttle, is_in_twilight }
 import ./outposts { Kind, Outpost, Trail }
 import ./planet { Latitude, circuit }
 import ./town { Amount, Town }
@@ -79,9 +79,17 @@ pub fn Game.digging(self) -> Amount {
   effort * 3 * @town.people * (1 + @deck.workshops) * planet.richness(@helm.latitude) / 100
 }
 
-pub fn Game.steer(edit self, course: Latitude) { @helm.course = course }
+pub fn Game.steer(edit self, course: Latitude) {
+  claim identical(self, Game { ..old self, helm: Helm { ..old @helm, course } })
 
-pub fn Game.set_throttle(edit self, throttle: Throttle) { @helm.throttle = throttle }
+  @helm.course = course
+}
+
+pub fn Game.set_throttle(edit self, throttle: Throttle) {
+  claim identical(self, Game { ..old self, helm: Helm { ..old @helm, throttle } })
+
+  @helm.throttle = throttle
+}
 
 // Plays one tick, and returns the outposts that were collected in it.
 pub fn Game.advance(edit self) -> List<Outpost> {
@@ -92,7 +100,15 @@ pub fn Game.advance(edit self) -> List<Outpost> {
     result == (old @trail.standing).filter(it => it.is_reached(@helm.distance, @helm.latitude))
   }
 
-  // The city is held to the speed that its own engines and weight allow.
+  // The city moves as it's told to, at the speed that its own engines and weight allow.
+  claim if not old @is_over() {
+    @helm.tick == old @helm.tick + 1
+      and helm.obeys_throttle(old @helm, @helm, @deck.top_speed())
+      and helm.follows_course(old @helm, @helm)
+  }
+
+  // Whatever it's told, it doesn't outrun its engines, and so loses ground if dusk is faster.
+  claim @helm.distance - old @helm.distance <= helm.flat_out(@deck.top_speed(), old @helm.latitude)
   claim if not old @is_over() and @deck.top_speed() < planet.dusk_speed(old @helm.latitude) {
     @helm.distance - old @helm.distance < planet.dusk_step
   }
@@ -100,10 +116,10 @@ pub fn Game.advance(edit self) -> List<Outpost> {
   // A city that can keep pace, and is told to, stays in twilight, where nobody who's fed dies.
   claim if @helm.throttle == :keep_pace
       and @deck.top_speed() >= planet.dusk_speed(old @helm.latitude) {
-    old @helm.zone() != :twilight or @helm.zone() == :twilight
+    not is_in_twilight(old @helm) or is_in_twilight(@helm)
   }
 
-  claim if @helm.zone() == :twilight and @town.food > 0 { @town.people >= old @town.people }
+  claim if is_in_twilight(@helm) and @town.food > 0 { @town.people >= old @town.people }
 
   // Food comes from nowhere but the seed beds that were just collected.
   claim @town.food <= old @town.food + food_in(result, @helm.tick)

@@ -7,6 +7,20 @@ fn run(edit game: Game, ticks: Int) -> List<Outpost> {
   collected
 }
 
+test "full ahead gives a fast city its own top speed, whatever it has in store" {
+  // These make 45 and 48 km/h. Dusk makes 40 at the equator, and covers 20 degrees meanwhile.
+  (engines, homes, workshops, distance) = each((7, 2, 0, 22_500), (14, 1, 2, 24_000))
+  var game = Game {
+    ..bare(),
+    helm: Helm { latitude: 0, course: 0, throttle: :full_ahead },
+    deck: Deck { engines, homes, workshops },
+    town: Town { people: 10, ore: each(0, 90_000), food: 90 },
+  }
+
+  _ = run(edit game, 100)
+  expect game.helm.distance == distance
+}
+
 test "a mine pays after exactly one circuit, and only once" {
   var game = bare()
   game.plant(:mine)

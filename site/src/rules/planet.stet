@@ -27,6 +27,8 @@ pub type Zone = day | twilight | night
 
 // `lead` is how far west of the line of dusk a place is.
 pub fn zone_at(lead: Int) -> Zone {
+  claim (result == :day) == (lead > 20_000) and (result == :night) == (lead < -20_000)
+
   if lead > twilight_reach { :day } else if lead < -twilight_reach { :night } else { :twilight }
 }
 
