@@ -4,7 +4,7 @@ import json { Json }
 import ./deck { Building, Deck }
 import ./ground { Deposit, Place }
 import ./helm { Helm, Throttle, is_in_twilight }
-import ./outposts { Kind, Outpost, Trail }
+import ./outposts { Kind, Outpost, Trail, are_left_behind, is_within_reach }
 import ./planet { Latitude, circuit }
 import ./town { Amount, Town }
 import ./warning { Warning }
@@ -97,7 +97,9 @@ pub fn Game.advance(edit self) -> List<Outpost> {
   claim if old @is_over() {
     result.is_empty() and identical(self, old self)
   } else {
-    result == (old @trail.standing).filter(it => it.is_reached(@helm.distance, @helm.latitude))
+    result
+        == (old @trail.standing).filter(it => is_within_reach(it, @helm.distance, @helm.latitude))
+      and are_left_behind(@trail.standing, old @trail.standing, @helm.distance, @helm.latitude)
   }
 
   // The city moves as it's told to, at the speed that its own engines and weight allow.
@@ -137,7 +139,7 @@ pub fn Game.advance(edit self) -> List<Outpost> {
 fn Game.harvest(edit self) -> List<Outpost> {
   claim @town.food == old @town.food + food_in(result, @helm.tick)
   claim @town.ore == old @town.ore + ore_in(result, @helm.tick)
-  claim @trail.standing == outposts.left_behind(old @trail.standing, @helm.distance, @helm.latitude)
+  claim are_left_behind(@trail.standing, old @trail.standing, @helm.distance, @helm.latitude)
 
   collected = @trail.collect(@helm.distance, @helm.latitude)
   for outpost in collected {

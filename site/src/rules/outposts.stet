@@ -26,7 +26,14 @@ pub fn Outpost.stored(self, tick: Int) -> Int {
 }
 
 pub fn Outpost.is_reached(self, distance: Int, latitude: Latitude) -> Bool {
+  claim result == is_within_reach(self, distance, latitude)
+
   @due <= distance and (@latitude - latitude).abs() <= reach
+}
+
+// The city has drawn level with it, and is no more than five degrees to its north or south.
+pub spec fn is_within_reach(outpost: Outpost, distance: Int, latitude: Latitude) -> Bool {
+  outpost.due <= distance and latitude - 50 <= outpost.latitude <= latitude + 50
 }
 
 // `sown` adds up the crop of every outpost that there has been, and `spent` of those collected.
@@ -48,8 +55,8 @@ pub fn Trail.add(edit self, outpost: Outpost) {
 // Takes up and returns the outposts that a city at this place has reached. Any that it has drawn
 // level with, but missed, have to wait for another circuit.
 pub fn Trail.collect(edit self, distance: Int, latitude: Latitude) -> List<Outpost> {
-  claim result == (old @standing).filter(outpost => outpost.is_reached(distance, latitude))
-  claim @standing == left_behind(old @standing, distance, latitude)
+  claim result == (old @standing).filter(it => is_within_reach(it, distance, latitude))
+  claim are_left_behind(@standing, old @standing, distance, latitude)
 
   // Nothing is collected from ahead of the city, or from more than five degrees to its side.
   claim every outpost in result {
@@ -67,7 +74,7 @@ pub fn Trail.collect(edit self, distance: Int, latitude: Latitude) -> List<Outpo
   for index, outpost in @standing {
     invariant reached.sum(it => it.crop) + left.sum(it => it.crop)
       == @standing[..index].sum(it => it.crop)
-    invariant left == left_behind(@standing[..index], distance, latitude)
+    invariant are_left_behind(left, @standing[..index], distance, latitude)
 
     if outpost.is_reached(distance, latitude) {
       reached.push(outpost)
@@ -81,12 +88,22 @@ pub fn Trail.collect(edit self, distance: Int, latitude: Latitude) -> List<Outpo
   reached
 }
 
-pub spec fn left_behind(outposts: [Outpost], distance: Int, latitude: Latitude) -> [Outpost] {
-  outposts.flat_map(it => if it.is_reached(distance, latitude) {
-    []
-  } else {
-    [it.after_passing(distance)]
-  })
+// `left` is just the outposts that were out of reach, in their old order.
+pub spec fn are_left_behind(
+  left: [Outpost],
+  earlier: [Outpost],
+  distance: Int,
+  latitude: Latitude,
+) -> Bool {
+  unreached = earlier.filter(it => not is_within_reach(it, distance, latitude))
+  left.size == unreached.size
+    and every index in 0..left.size { has_waited(unreached[index], left[index], distance) }
+}
+
+// An outpost keeps its place and its goods. If the city has passed it, it's due a circuit later.
+spec fn has_waited(before: Outpost, after: Outpost, distance: Int) -> Bool {
+  delay = if before.due <= distance { 360_000 } else { 0 }
+  after.due == before.due + delay and after == Outpost { ..before, due: after.due }
 }
 
 fn Outpost.after_passing(self, distance: Int) -> Outpost {

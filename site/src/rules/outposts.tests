@@ -32,3 +32,16 @@ test "two at one longitude are both collected, but not their twin across the equ
   expect trail.collect(361_150, 400) == [mine, bed]
   expect trail.standing.map(outpost => outpost.latitude) == [-400]
 }
+
+test "the reach is five degrees to each side, in both hemispheres and across the equator" {
+  (latitude, side) = (each(-750, -400, -20, 0, 20, 750), each(-1, 1))
+  near = Outpost { ..mine, latitude: latitude + 50 * side }
+  expect near.is_reached(near.due, latitude) and not near.is_reached(near.due, latitude - side)
+}
+
+test "a miss changes nothing about an outpost but when it's due" {
+  outpost = Outpost { ..mine, kind: each(Kind.mine, :seed_bed, :wreck), latitude: each(-400, 400) }
+  var trail = trail_of([outpost])
+  expect trail.collect(361_150, 0) == [] and trail.collect(721_000, 0) == []
+  expect trail.standing == [Outpost { ..outpost, due: 1_081_000 }]
+}
