@@ -4,9 +4,9 @@ import json { Json }
 import ./deck { Building, Deck }
 import ./ground { Deposit, Place }
 import ./helm { Helm, Throttle, is_in_twilight }
-import ./outposts { Kind, Outpost, Trail, are_left_behind, is_within_reach }
+import ./outposts { Kind, Outpost, Trail, are_left_behind, goods_in, is_within_reach }
 import ./planet { Latitude, circuit }
-import ./town { Amount, Town }
+import ./town { Amount, Town, fine_ore, has_eaten }
 import ./warning { Warning }
 
 // Halting multiplies the ore that's dug by this, and so does a deposit an outpost's crop.
@@ -62,7 +62,12 @@ pub fn Game.new(seed: Int) -> Game {
 
 pub fn Game.is_won(self) -> Bool { @charge == full_charge }
 
-pub fn Game.is_over(self) -> Bool { @is_won() or @town.people == 0 }
+pub fn Game.is_over(self) -> Bool {
+  // Most claims let off a game that's over, so this mustn't grow to cover one that isn't.
+  claim result == (@charge == 1800 or @town.people == 0)
+
+  @is_won() or @town.people == 0
+}
 
 pub fn Game.is_charging(self) -> Bool {
   is_in_place = @helm.latitude.abs() <= tropics and @helm.zone() == :twilight
@@ -75,8 +80,16 @@ pub fn Game.place(self) -> Place {
 
 // The ore that the people dig in a circuit. Each workshop adds as much again as they dig by hand.
 pub fn Game.digging(self) -> Amount {
+  claim result == dug_per_circuit(@town.people, @deck, @helm)
+
   effort = if @helm.throttle == :halt { bonus } else { 1 }
   effort * 3 * @town.people * (1 + @deck.workshops) * planet.richness(@helm.latitude) / 100
+}
+
+// On the richest ground a person digs 3 ore by hand, or 9 during a halt.
+spec fn dug_per_circuit(people: Int, deck: Deck, helm: Helm) -> Int {
+  by_hand = if helm.throttle == :halt { 9 * people } else { 3 * people }
+  by_hand * (1 + deck.workshops) * planet.richness(helm.latitude) / 100
 }
 
 pub fn Game.steer(edit self, course: Latitude) {
@@ -123,6 +136,15 @@ pub fn Game.advance(edit self) -> List<Outpost> {
 
   claim if is_in_twilight(@helm) and @town.food > 0 { @town.people >= old @town.people }
 
+  // Apart from a tick's digging and eating, the stores gain exactly what those outposts held.
+  claim if not old @is_over() {
+    dug = dug_per_circuit(old @town.people, @deck, @helm)
+    fine_ore(@town) == fine_ore(old @town) + dug + 1800 * ore_in(result, @helm.tick)
+      and @town.dust < 1800
+  }
+
+  claim if not old @is_over() { has_eaten(old @town, @town, food_in(result, @helm.tick)) }
+
   // Food comes from nowhere but the seed beds that were just collected.
   claim @town.food <= old @town.food + food_in(result, @helm.tick)
 
@@ -151,11 +173,11 @@ fn Game.harvest(edit self) -> List<Outpost> {
 }
 
 spec fn food_in(collected: [Outpost], tick: Int) -> Int {
-  collected.sum(it => if it.kind == :seed_bed { it.stored(tick) } else { 0 })
+  collected.sum(it => if it.kind == :seed_bed { goods_in(it, tick) } else { 0 })
 }
 
 spec fn ore_in(collected: [Outpost], tick: Int) -> Int {
-  collected.sum(it => if it.kind == :seed_bed { 0 } else { it.stored(tick) })
+  collected.sum(it => if it.kind == :seed_bed { 0 } else { goods_in(it, tick) })
 }
 
 pub fn Game.planted(self) -> List<Outpost> { @trail.standing.filter(it => it.kind != :wreck) }

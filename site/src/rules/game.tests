@@ -33,6 +33,21 @@ test "a mine pays after exactly one circuit, and only once" {
   expect run(edit game, 1800) == [] and game.town.ore == 156 + 30
 }
 
+test "a mine, a half ripe seed bed and a wreck that are met together each pay what they hold" {
+  latitude = each(-600, 600)
+  var game = Game {
+    ..bare(),
+    helm: Helm { tick: 1799, distance: 359_800, latitude, course: latitude },
+  }
+
+  mine = Outpost { kind: :mine, latitude, due: 360_000, planted_at: 0, crop: 36 }
+  game.trail.add(mine)
+  game.trail.add(Outpost { ..mine, kind: :seed_bed, latitude: latitude + 50, planted_at: 1050 })
+  game.trail.add(Outpost { ..mine, kind: :wreck, latitude: latitude - 50, crop: 100 })
+  expect run(edit game, 2).size == 3 and game.trail.standing == []
+  expect game.town.ore == 120 + 36 + 100 and game.town.food == 90 + 18
+}
+
 test "a spring triples a seed bed, and does nothing for a mine" {
   spring = Deposit { favors: :seed_bed, place: Place { longitude: 0, latitude: 580 } }
   var game = Game { ..bare(), deposits: [spring] }

@@ -18,11 +18,18 @@ pub data Outpost is Json { kind: Kind, latitude: Latitude, due: Int, planted_at:
   where 0 <= crop <= 1000 and planted_at >= 0
 
 pub fn Outpost.stored(self, tick: Int) -> Int {
+  claim result == goods_in(self, tick)
   claim 0 <= result <= @crop
 
   if @kind == :wreck { return @crop }
   if tick <= @planted_at { return 0 }
   @crop * min(tick - @planted_at, ticks_to_ripen) / ticks_to_ripen
+}
+
+// A wreck is always full. Any other store fills evenly over its first 60 seconds, and stays full.
+pub spec fn goods_in(outpost: Outpost, tick: Int) -> Int {
+  age = max(0, tick - outpost.planted_at)
+  if outpost.kind == :wreck or age >= 1500 { outpost.crop } else { outpost.crop * age / 1500 }
 }
 
 pub fn Outpost.is_reached(self, distance: Int, latitude: Latitude) -> Bool {

@@ -32,6 +32,15 @@ pub fn Town.eat(edit self) {
   @hunger %= ticks_per_circuit
 }
 
+// All the ore that's been dug and not spent, counting its fractions, in 1,800ths.
+pub spec fn fine_ore(town: Town) -> Int { 1800 * town.ore + town.dust }
+
+// Everyone has eaten for a tick, as far as the food went, and `harvest` has come in since.
+pub spec fn has_eaten(before: Town, after: Town, harvest: Int) -> Bool {
+  owed = before.hunger + 2 * before.people
+  after.food == max(0, before.food - owed / 1800) + harvest and after.hunger == owed % 1800
+}
+
 // The town grows only while it has a spare bed, and a unit of food put by for everyone.
 pub fn Town.can_grow(self, beds: Int) -> Bool { @people < beds and @food >= @people }
 
