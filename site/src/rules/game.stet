@@ -6,7 +6,7 @@ import ./ground { Deposit, Place }
 import ./helm { Helm, Throttle, is_in_twilight }
 import ./outposts { Kind, Outpost, Trail, are_left_behind, goods_in, is_within_reach }
 import ./planet { Latitude, circuit }
-import ./town { Amount, Town, fine_ore, has_eaten }
+import ./town { Amount, Town, fine_ore, has_eaten, has_paid }
 import ./warning { Warning }
 
 // Halting multiplies the ore that's dug by this, and so does a deposit an outpost's crop.
@@ -183,7 +183,11 @@ spec fn ore_in(collected: [Outpost], tick: Int) -> Int {
 pub fn Game.planted(self) -> List<Outpost> { @trail.standing.filter(it => it.kind != :wreck) }
 
 // Each outpost that's still out there makes the next one dearer.
-pub fn Game.outpost_price(self) -> Int { 6 + 2 * @trail.standing.count(it => it.kind != :wreck) }
+pub fn Game.outpost_price(self) -> Int {
+  claim result == planting_price(self)
+
+  6 + 2 * @trail.standing.count(it => it.kind != :wreck)
+}
 
 pub fn Game.is_on_deposit(self, kind: Kind) -> Bool {
   @deposits.any(it => it.favors == kind and it.place.is_within(ground.deposit_radius, @place()))
@@ -191,6 +195,8 @@ pub fn Game.is_on_deposit(self, kind: Kind) -> Bool {
 
 // What an outpost that was planted here would hold when it was ripe.
 pub fn Game.crop_here(self, kind: Kind) -> Int {
+  claim result == promised_crop(self, kind)
+
   at_equator = if kind == :seed_bed { 32 } else { 48 }
   at_equator * (if @is_on_deposit(kind) { bonus } else { 1 }) * planet.richness(@helm.latitude)
     / 100
@@ -208,7 +214,18 @@ pub fn Game.planting_refusal(self, kind: Kind) -> PlantingRefusal? {
 }
 
 pub fn Game.plant(edit self, kind: Kind) {
+  claim succeeds == may_plant(old self, kind)
   claim if fails { identical(self, old self) }
+
+  // It adds one outpost and takes its price. The others stay, and so does everything else.
+  claim if succeeds {
+    @trail.standing.last() is some(newest)
+      and is_planted_by(old self, kind, newest)
+      and @trail.standing == old @trail.standing + [newest]
+  }
+
+  claim if succeeds { has_paid(old @town, @town, planting_price(old self)) }
+  claim @helm == old @helm and @charge == old @charge
 
   // An outpost weighs nothing, and the city has to go all the way round to meet it again.
   claim @deck == old @deck
@@ -219,6 +236,45 @@ pub fn Game.plant(edit self, kind: Kind) {
   @town.ore -= @outpost_price()
   due = @helm.distance + circuit
   @trail.add(Outpost { kind, latitude: @helm.latitude, due, planted_at: @helm.tick, crop })
+}
+
+// Outposts have to be 12 degrees apart, though a wreck is never in the way.
+spec fn may_plant(game: Game, kind: Kind) -> Bool {
+  is_crowded = any it in game.trail.standing {
+    it.kind != :wreck and is_near(game, Place { longitude: it.due, latitude: it.latitude }, 12_000)
+  }
+
+  kind != :wreck and not game.is_over() and game.town.ore >= planting_price(game) and not is_crowded
+}
+
+spec fn planting_price(game: Game) -> Int {
+  6 + 2 * game.trail.standing.count(it => it.kind != :wreck)
+}
+
+// A new outpost stands just where the city is, and has only now begun to fill.
+spec fn is_planted_by(game: Game, kind: Kind, outpost: Outpost) -> Bool {
+  outpost.kind == kind
+    and outpost.latitude == game.helm.latitude
+    and outpost.due == game.helm.distance + 360_000
+    and outpost.planted_at == game.helm.tick
+    and outpost.crop == promised_crop(game, kind)
+}
+
+// On the richest ground, a seed bed yields 32 and a mine 48, or triple on the right kind of
+// deposit.
+spec fn promised_crop(game: Game, kind: Kind) -> Int {
+  is_favored = any it in game.deposits { it.favors == kind and is_near(game, it.place, 6000) }
+  best = match kind {
+    :seed_bed => if is_favored { 96 } else { 32 }
+    else => if is_favored { 144 } else { 48 }
+  }
+
+  best * planet.richness(game.helm.latitude) / 100
+}
+
+// Here the proofs stop, since they share `is_within` with the code. It's tested in ground.tests.
+spec fn is_near(game: Game, place: Place, radius: u16) -> Bool {
+  place.is_within(radius, Place { longitude: game.helm.distance, latitude: game.helm.latitude })
 }
 
 pub fn Game.building_refusal(self, building: Building) -> DeckRefusal? {

@@ -57,6 +57,14 @@ test "a spring triples a seed bed, and does nothing for a mine" {
   expect game.town.food == 90 - 40 + 24
 }
 
+test "a city that's turning plants where it is, and not where it's going" {
+  var game = bare()
+  game.steer(-300)
+  game.plant(:seed_bed)
+  expect game.trail.standing
+    == [Outpost { kind: :seed_bed, latitude: 600, due: 360_000, planted_at: 0, crop: 8 }]
+}
+
 test "outposts need room and ore" {
   var game = bare()
   game.plant(:mine)

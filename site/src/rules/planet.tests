@@ -8,6 +8,13 @@ test "dusk's speed is within 0.2 km/h of the true cosine's" {
   }
 }
 
+test "the ground's richness is within 2 points of the cosine's square" {
+  for latitude in -max_latitude..=max_latitude {
+    exact = 100.0 * (F64(latitude) / 10.0).to_radians().cos().powi(2)
+    expect (F64(richness(latitude)) - exact).abs() < 2.0
+  }
+}
+
 test "the edges of twilight belong to it" {
   expect zone_at(20_000) == :twilight and zone_at(20_001) == :day
   expect zone_at(-20_000) == :twilight and zone_at(-20_001) == :night

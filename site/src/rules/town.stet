@@ -41,6 +41,11 @@ pub spec fn has_eaten(before: Town, after: Town, harvest: Int) -> Bool {
   after.food == max(0, before.food - owed / 1800) + harvest and after.hunger == owed % 1800
 }
 
+// The town has `price` less ore, and is otherwise as it was.
+pub spec fn has_paid(before: Town, after: Town, price: Int) -> Bool {
+  after.ore == before.ore - price and after == Town { ..before, ore: after.ore }
+}
+
 // The town grows only while it has a spare bed, and a unit of food put by for everyone.
 pub fn Town.can_grow(self, beds: Int) -> Bool { @people < beds and @food >= @people }
 
