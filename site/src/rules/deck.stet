@@ -52,6 +52,8 @@ pub fn Deck.top_speed(self) -> Int {
 }
 
 pub fn Deck.price(self, building: Building) -> Int {
+  claim result == listed_price(building, number_of(building, self))
+
   building.first_price + building.markup * @count(building)
 }
 
@@ -60,6 +62,7 @@ pub fn Deck.refund(self, building: Building) -> Int { (@price(building) - buildi
 
 pub fn Deck.plus(self, building: Building) -> Deck {
   require @count(building) < plots
+  claim has_gained(self, result, building, 1)
   claim result.weight() == @weight() + building.weight and result.weight() > @weight()
   claim if building == :engine { result.top_speed() >= @top_speed() }
   claim if building != :engine { result.top_speed() <= @top_speed() }
@@ -72,6 +75,7 @@ pub fn Deck.plus(self, building: Building) -> Deck {
 
 pub fn Deck.minus(self, building: Building) -> Deck {
   require @count(building) > 0
+  claim has_gained(self, result, building, -1)
   claim result.weight() == @weight() - building.weight
 
   @with_count(building, @count(building) - 1)
@@ -83,5 +87,31 @@ fn Deck.with_count(self, building: Building, count: Count) -> Deck {
     :home => Deck { ..self, homes: count }
     :workshop => Deck { ..self, workshops: count }
     :beacon => Deck { ..self, beacons: count }
+  }
+}
+
+pub spec fn number_of(building: Building, deck: Deck) -> Int {
+  match building {
+    :engine => deck.engines
+    :home => deck.homes
+    :workshop => deck.workshops
+    :beacon => deck.beacons
+  }
+}
+
+// The deck has `more` of this building, and as many of each other kind as it had.
+pub spec fn has_gained(before: Deck, after: Deck, building: Building, more: Int) -> Bool {
+  every kind: Building {
+    number_of(kind, after) == number_of(kind, before) + (if kind == building { more } else { 0 })
+  }
+}
+
+// What a building costs a city that already has `owned` of them.
+pub spec fn listed_price(building: Building, owned: Int) -> Int {
+  match building {
+    :engine => 20 + 10 * owned
+    :home => 20 + 5 * owned
+    :workshop => 30 + 20 * owned
+    :beacon => 600
   }
 }

@@ -1,7 +1,7 @@
 // One game, and every way in which it can change. Other files can read its parts but not write
 // them.
 import json { Json }
-import ./deck { Building, Deck }
+import ./deck { Building, Deck, has_gained, listed_price, number_of }
 import ./ground { Deposit, Place }
 import ./helm { Helm, Throttle, is_in_twilight }
 import ./outposts { Kind, Outpost, Trail, are_left_behind, goods_in, is_within_reach }
@@ -288,18 +288,27 @@ pub fn Game.building_refusal(self, building: Building) -> DeckRefusal? {
 
 // An engine never slows the city, so it needs no warning even if one more isn't enough.
 pub fn Game.building_warning(self, building: Building) -> Warning? {
+  claim if result is some(it) { warning.is_true_of(it, @deck.plus(building), @helm) }
+
   if building == :engine or @deck.count(building) == deck.plots { return none }
   warning.if_slower_than_dusk(@deck.plus(building), @helm)
 }
 
 // Fails with the pilot's Warning, if there is one.
 pub fn Game.build(edit self, building: Building) {
-  claim if fails { identical(self, old self) } else { @deck == (old @deck).plus(building) }
+  claim if fails { identical(self, old self) } else { has_bought(old self, self, building) }
 
-  // The pilot doesn't cry wolf.
-  claim if old @building_refusal(building) is none {
-    succeeds or not warning.keeps_up_all_the_way((old @deck).plus(building), @helm)
+  // The pilot holds up just what would leave the city too slow, and never an engine.
+  claim if may_build(old self, building) {
+    succeeds
+      == (building == :engine or warning.keeps_up_all_the_way((old @deck).plus(building), @helm))
+  } else {
+    fails
   }
+
+  // What's held up comes with a warning, and the warning is true.
+  claim (fails Warning { .. }) == (fails and may_build(old self, building))
+  claim if fails Warning(danger) { warning.is_true_of(danger, @deck.plus(building), @helm) }
 
   // A purchase that slows the city only goes through if it can still keep up with dusk.
   claim if @deck.top_speed() < old @deck.top_speed() {
@@ -312,7 +321,13 @@ pub fn Game.build(edit self, building: Building) {
   @pay_for(building)
 }
 
-pub fn Game.build_despite_warning(edit self, building: Building) { @pay_for(building) }
+pub fn Game.build_despite_warning(edit self, building: Building) {
+  // Overruling the pilot gets round the warning, and nothing else.
+  claim succeeds == may_build(old self, building)
+  claim if fails { identical(self, old self) } else { has_bought(old self, self, building) }
+
+  @pay_for(building)
+}
 
 fn Game.pay_for(edit self, building: Building) {
   claim if succeeds { @town.ore == old @town.ore - old @deck.price(building) }
@@ -320,6 +335,21 @@ fn Game.pay_for(edit self, building: Building) {
   if @building_refusal(building) is some(refusal) { fail refusal }
   @town.ore -= @deck.price(building)
   @deck = @deck.plus(building)
+}
+
+spec fn may_build(game: Game, building: Building) -> Bool {
+  Deck { engines, homes, workshops, beacons } = game.deck
+  not game.is_over()
+    and engines + homes + workshops + beacons < 24
+    and game.town.ore >= listed_price(building, number_of(building, game.deck))
+    and (building != :beacon or (beacons == 0 and game.town.people >= 80))
+}
+
+// There's one more of the building, and it has been paid for in full.
+spec fn has_bought(before: Game, after: Game, building: Building) -> Bool {
+  has_gained(before.deck, after.deck, building, 1)
+    and has_paid(before.town, after.town, listed_price(building, number_of(building, before.deck)))
+    and (after.helm, after.charge) == (before.helm, before.charge)
 }
 
 pub fn Game.scrapping_refusal(self, building: Building) -> DeckRefusal? {
@@ -332,15 +362,47 @@ pub fn Game.scrapping_refusal(self, building: Building) -> DeckRefusal? {
 
 // Scrapping anything but an engine only makes the city faster.
 pub fn Game.scrapping_warning(self, building: Building) -> Warning? {
+  claim (result is not none)
+    == (building == :engine
+      and may_scrap(self, building)
+      and not warning.keeps_up_all_the_way(@deck.minus(building), @helm))
+  claim if result is some(it) { warning.is_true_of(it, @deck.minus(building), @helm) }
+
+  // Without a warning, scrapping never slows the city to less than dusk's speed.
+  claim if may_scrap(self, building) and result is none {
+    speed = @deck.minus(building).top_speed()
+    speed >= @deck.top_speed() or speed >= planet.dusk_speed(@helm.latitude)
+  }
+
   if building != :engine or @scrapping_refusal(building) is not none { return none }
   warning.if_slower_than_dusk(@deck.minus(building), @helm)
 }
 
 pub fn Game.scrap(edit self, building: Building) {
-  claim if fails { identical(self, old self) } else { @deck == (old @deck).minus(building) }
+  claim succeeds == may_scrap(old self, building)
+  claim if fails { identical(self, old self) } else { has_scrapped(old self, self, building) }
 
   if @scrapping_refusal(building) is some(refusal) { fail refusal }
   @town.ore += @deck.refund(building)
   @deck = @deck.minus(building)
   if building == :beacon { @charge = 0 }
+}
+
+spec fn may_scrap(game: Game, building: Building) -> Bool {
+  is_spare = match building {
+    :engine => game.deck.engines > 1
+    :home => game.town.people <= 10 * (game.deck.homes - 1)
+    else => number_of(building, game.deck) > 0
+  }
+
+  is_spare and not game.is_over()
+}
+
+// There's one fewer of the building, and half of its price has come back.
+spec fn has_scrapped(before: Game, after: Game, building: Building) -> Bool {
+  refund = listed_price(building, number_of(building, after.deck)) / 2
+  has_gained(before.deck, after.deck, building, -1)
+    and has_paid(before.town, after.town, -refund)
+    and after.helm == before.helm
+    and after.charge == (if building == :beacon { 0 } else { before.charge })
 }

@@ -110,6 +110,19 @@ test "ignoring the pilot doesn't get round the price, the plots or the beacon's 
   expect game.build_despite_warning(:home) fails DeckRefusal.deck_full
 }
 
+test "a beacon that's built despite the pilot costs its whole price, and there's only one" {
+  var game = Game {
+    ..bare(),
+    deck: Deck { engines: 5, homes: 8, workshops: 0 },
+    town: Town { people: 80, ore: 1250, food: 50 },
+  }
+
+  expect game.build(:beacon) fails Warning { speed: 176, latitude: 600 }
+  game.build_despite_warning(:beacon)
+  expect game.town.ore == 650 and game.deck.weight() == 1020
+  expect game.build_despite_warning(:beacon) fails DeckRefusal.already_built
+}
+
 test "scrap gives ore back, but the last engine and a full home have to stay" {
   var game = bare()
   expect game.scrapping_warning(:engine) == Warning { speed: 144, latitude: 600 }

@@ -9,7 +9,7 @@ pub data Warning { speed: Int, latitude: Latitude }
 // The pilot looks at the whole course that's been set, and not just at where the city is now.
 pub fn if_slower_than_dusk(changed: Deck, helm: Helm) -> Warning? {
   claim (result is none) == keeps_up_all_the_way(changed, helm)
-  claim if result is some(it) { it.speed == changed.top_speed() < dusk_speed(it.latitude) }
+  claim if result is some(it) { is_true_of(it, changed, helm) }
 
   speed = changed.top_speed()
   fastest = helm.fastest_latitude()
@@ -28,6 +28,12 @@ pub spec fn keeps_up_all_the_way(deck: Deck, helm: Helm) -> Bool {
   every latitude: Latitude {
     if is_on_the_way(latitude, helm) { deck.top_speed() >= dusk_speed(latitude) }
   }
+}
+
+// The warning gives the deck's real speed, and a place on the course where that's too slow.
+pub spec fn is_true_of(warning: Warning, deck: Deck, helm: Helm) -> Bool {
+  warning.speed == deck.top_speed() < dusk_speed(warning.latitude)
+    and is_on_the_way(warning.latitude, helm)
 }
 
 spec fn is_on_the_way(latitude: Latitude, helm: Helm) -> Bool {
