@@ -31,7 +31,11 @@ pub fn Deck.count(self, building: Building) -> Count {
 
 pub fn Deck.plots_used(self) -> Int { @engines + @homes + @workshops + @beacons }
 
-pub fn Deck.beds(self) -> Int { @homes * beds_per_home }
+pub fn Deck.beds(self) -> Int {
+  claim result == 10 * @homes
+
+  @homes * beds_per_home
+}
 
 pub fn Deck.weight(self) -> Int {
   claim result == 80 + 60 * @engines + 30 * @homes + 50 * @workshops + 400 * @beacons

@@ -3,7 +3,7 @@
 import json { Json }
 import ./deck { Building, Deck, has_gained, listed_price, number_of }
 import ./ground { Deposit, Place }
-import ./helm { Helm, Throttle, is_in_twilight }
+import ./helm { Helm, Throttle, is_in_twilight, is_unmoved }
 import ./outposts { Kind, Outpost, Trail, are_left_behind, goods_in, is_within_reach }
 import ./planet { Latitude, circuit }
 import ./town { Amount, Town, fine_ore, has_eaten, has_paid }
@@ -44,10 +44,30 @@ pub type Game {
   claim 0 <= @charge <= full_charge
   claim @deck.engines >= 1 and @deck.beacons <= 1 and @deck.plots_used() <= deck.plots
   claim @town.people <= @deck.beds()
+  // These say what each method may change, and cover any that's added later.
+  claim every pub method {
+    if has_all_ahead(old self) { has_all_ahead(self) }
+  }
+  claim every pub method {
+    @helm.distance >= old @helm.distance and @deposits == old @deposits
+  }
+  claim every pub method except [advance] { is_unmoved(old @helm, @helm) }
+  claim every pub method except [advance] { @town == Town { ..old @town, ore: @town.ore } }
+  claim every pub method except [advance, plant] { @trail.standing == old @trail.standing }
+  claim every pub method except [advance, scrap] { @town.ore <= old @town.ore }
+  claim every pub method except [build, build_despite_warning, scrap] { @deck == old @deck }
 
 pub Game is Json
 
+// No outpost is behind the city, or more than a circuit ahead of it. So one is collected only in
+// the very tick in which the city crosses its longitude.
+spec fn has_all_ahead(game: Game) -> Bool {
+  every outpost in game.trail.standing { 0 < outpost.due - game.helm.distance <= 360_000 }
+}
+
 pub fn Game.new(seed: Int) -> Game {
+  claim has_all_ahead(result)
+
   var trail = Trail()
   for wreck in ground.scatter_wrecks(seed) { trail.add(wreck) }
 

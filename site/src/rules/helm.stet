@@ -94,6 +94,10 @@ pub spec fn follows_course(before: Helm, after: Helm) -> Bool {
   after.latitude == before.latitude + turn and after.course == before.course
 }
 
+pub spec fn is_unmoved(before: Helm, after: Helm) -> Bool {
+  (after.tick, after.distance, after.latitude) == (before.tick, before.distance, before.latitude)
+}
+
 // To keep pace, the pilot makes up lost ground, holds on to a lead, and eases off in daylight.
 fn Helm.pacing_stride(self) -> Int {
   if @zone() == :day { dusk_step / 4 } else { dusk_step + max(0, -@lead()) }
