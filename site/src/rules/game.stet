@@ -94,6 +94,12 @@ pub fn Game.is_charging(self) -> Bool {
   is_in_place and @deck.beacons > 0 and @town.people > 0
 }
 
+// Living people are carrying the beacon through twilight, within 20 degrees of the equator.
+spec fn earns_charge(game: Game) -> Bool {
+  is_carried = game.deck.beacons == 1 and game.town.people > 0
+  is_carried and -200 <= game.helm.latitude <= 200 and is_in_twilight(game.helm)
+}
+
 pub fn Game.place(self) -> Place {
   Place { longitude: @helm.distance, latitude: @helm.latitude }
 }
@@ -155,6 +161,17 @@ pub fn Game.advance(edit self) -> List<Outpost> {
   }
 
   claim if is_in_twilight(@helm) and @town.food > 0 { @town.people >= old @town.people }
+
+  // Day burns and night freezes, so each second outside twilight costs a life, and none is born.
+  claim if not old @is_over() and not is_in_twilight(@helm) {
+    if @helm.tick % 25 == 0 {
+      @town.people < old @town.people
+    } else {
+      @town.people == old @town.people
+    }
+  }
+
+  claim @charge == old @charge + (if not old @is_over() and earns_charge(self) { 1 } else { 0 })
 
   // Apart from a tick's digging and eating, the stores gain exactly what those outposts held.
   claim if not old @is_over() {

@@ -85,6 +85,17 @@ test "a city that halts digs three times as much, and then freezes" {
   expect game.is_over() and game.plant(:mine) fails PlantingRefusal.game_over
 }
 
+test "a city that stays at full ahead outruns dusk, and burns" {
+  var game = bare()
+  game.set_throttle(:full_ahead)
+
+  // It gains 32 thousandths of a degree in each tick, and twilight is 20 degrees deep.
+  _ = run(edit game, 625)
+  expect game.helm.zone() == :twilight and game.town.people == 20
+  _ = run(edit game, 25)
+  expect game.helm.zone() == :day and game.town.people == 19
+}
+
 test "the second home would be too heavy, and is built only despite a warning" {
   var game = bare()
   game.build(:home)
