@@ -4,6 +4,7 @@ import widgets/tooltips
 import ./views/story { Ending, Goals, Welcome }
 import ./commands
 import ./rules/game
+import ./rules/warning { Warning }
 import ./session
 import ./sound
 import ./views/ahead { Ahead }
@@ -17,6 +18,19 @@ import ./views/stores { Stores }
 
 // Nothing on the page gets round the pilot's warning until the player has said yes.
 claim before game.Game.build_despite_warning(_, _) { dialog.confirm returned true }
+
+// That yes was to the pilot's warning about this very building.
+claim before game.Game.build_despite_warning(_, building) {
+  any game.Game.build(_, tried) failed Warning(danger) {
+    tried == building and session.overrules(danger: danger) returned true
+  }
+}
+
+// The beacon is scrapped only after a yes, and so is anything that the pilot has a warning about.
+claim before game.Game.scrap(_, building) {
+  dialog.confirm returned true
+    or (building != :beacon and game.Game.scrapping_warning(_, building) returned none)
+}
 
 view Page() {
   <main class="dark" on.keydown={commands.press(event)}>

@@ -40,3 +40,19 @@ test "a city is abandoned only after asking" {
   tab.click("Abandon it")
   expect text_of(tab, "#ore .amount") == "120"
 }
+
+test "nothing moves behind a question, whatever keys are pressed" {
+  set_time_limit(120s)
+  (button, refusal) =
+    each(("Build workshop", "Hold off"), ("Scrap engine", "Hold off"), ("New city", "Cancel"))
+  tab = open_game()
+  tab.click("Play")
+  tab.type("Course", "56")
+  tab.click(button)
+  for key in ["down", "e", "h", "m", "3"] { tab.press(key) }
+  wait(3s)
+  expect text_of(tab, "#latitude, #ore .amount") == "60°N → 56°N | 120"
+  tab.click(refusal)
+  wait(3s)
+  expect text_of(tab, "#latitude") == "56°N"
+}

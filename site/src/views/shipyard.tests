@@ -1,5 +1,7 @@
 import test_tabs { css, wait }
 import ../helpers { Setup, open_game, text_of }
+import ../rules/helm { Helm }
+import ../rules/town { Town }
 
 with test_tabs
 
@@ -71,4 +73,31 @@ test "the beacon and its charge are scrapped only after asking" {
   tab.click("Scrap beacon")
   tab.click("Scrap it")
   expect text_of(tab, ".goals small, #ore .amount") == "25% | 0% | 0% | 420"
+}
+
+test "an engine that the pilot speaks up for stays, unless the player overrules" {
+  tab = open_game()
+  tab.click("Scrap engine")
+  expect tab.has_text(css("dialog"), "We'd make 14.4 km/h, and dusk makes 20.0 km/h at 60°N.")
+  expect tab.has_text(css("dialog"), "a latitude of 69° or higher")
+  tab.click("Hold off")
+  expect text_of(tab, "#ore .amount, #speeds b") == "120 | 23.2 km/h | 20.0 km/h"
+}
+
+test "the pilot warns of each kind of weight in the south too, and overruling pays in full" {
+  set_time_limit(120s)
+  (name, speed, ore) =
+    each(("home", "27.6", 940), ("workshop", "26.8", 970), ("beacon", "17.6", 400))
+  tab = open_game(from: Setup {
+    helm: Helm { latitude: -450, course: -450 },
+    deck: deck.Deck { engines: 5, homes: 8, workshops: 0 },
+    town: Town { people: 80, ore: 1000, food: 500 },
+  })
+
+  tab.click("Build {name}")
+  expect tab.has_text(css("dialog"), "this {name} is too heavy")
+  expect tab.has_text(css("dialog"), "We'd make {speed} km/h, and dusk makes 28.2 km/h at 45°S.")
+  expect text_of(tab, "#ore .amount, #speeds b") == "1,000 | 29.0 km/h | 28.2 km/h"
+  tab.click("Build anyway")
+  expect text_of(tab, "#ore .amount, #speeds b") == "{ore} | {speed} km/h | 28.2 km/h"
 }
