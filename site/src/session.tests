@@ -1,5 +1,6 @@
 import test_tabs { open_tab, wait }
-import ./helpers { Setup, open_game, text_of }
+import ./helpers { Setup, open_game, text_of, trail_of }
+import ./rules/outposts { Outpost }
 import ./rules/town { Town }
 
 with test_tabs
@@ -55,4 +56,38 @@ test "nothing moves behind a question, whatever keys are pressed" {
   tab.click(refusal)
   wait(3s)
   expect text_of(tab, "#latitude") == "56°N"
+}
+
+test "a wreck pays once, though two tabs race for it and both then reload" {
+  set_time_limit(120s)
+  wreck = Outpost { kind: :wreck, latitude: 600, due: 1000, planted_at: 0, crop: 50 }
+  tabs = [
+    open_game(from: Setup { town: Town { people: 1, ore: 7, food: 0 }, trail: trail_of([wreck]) }),
+    open_tab("/"),
+  ]
+  for tab in tabs { tab.set_frame_rate(5) }
+  for tab in tabs { tab.click("Play") }
+
+  // Each has collected it before either saves. The first to save then pauses the other.
+  wait(800ms)
+  expect tabs.all(tab => tab.is_visible("Pause") and text_of(tab, "#ore .amount") == "57")
+  wait(700ms)
+  expect tabs.count(tab => tab.is_visible("Pause")) == 1
+  for tab in tabs { tab.reload() }
+  tabs[1].click("Play")
+  wait(1200ms)
+  expect tabs.map(tab => text_of(tab, "#ore .amount, .sighting")) == ["57", "57"]
+}
+
+test "a warning can't be overruled once another tab has changed the city" {
+  set_time_limit(120s)
+  first = open_game(from: Setup { helm: helm.Helm { latitude: 600, course: 560 } })
+  second = open_tab("/")
+  second.set_frame_rate(5)
+  second.click("Build home")
+  expect second.is_visible("Build anyway")
+  first.click("Build engine")
+  wait(2s)
+  expect not second.is_visible("Build anyway")
+  expect text_of(second, "#ore .amount, #speeds b") == "80 | 29.1 km/h | 20.0 km/h"
 }
