@@ -1,5 +1,6 @@
 import test_tabs { BrowserTab, TestColor, css }
 import ../helpers { Setup, open_game, trail_of }
+import ../rules/deck { Deck }
 import ../rules/helm { Helm }
 import ../rules/outposts { Outpost }
 
@@ -47,4 +48,25 @@ test "the dashed red line lies at 55 degrees, where a new city just keeps up" {
   tab = open_game(from: Setup { helm: Helm { tick: 1, latitude: 0, course: 0 } })
   sine = 0.819
   expect [0.4, 0.412, 0.424, 0.436].any(right => globe_color(tab, right, sine).r > 150)
+}
+
+// This looks on the night side, where the ground is dark, and at enough points to meet a dash.
+fn has_red_line(tab: BrowserTab, degrees: Int) -> Bool {
+  latitude = F64(degrees).to_radians()
+  [0.0, 0.012, 0.024, 0.036].any(shift => {
+    color = globe_color(tab, 0.75 * latitude.cos() + shift, -latitude.sin())
+    color.r > 150 and color.g < 120
+  })
+}
+
+test "both dashed red lines move toward the equator as the city gains engines" {
+  // These make 29.1 and 36.7 km/h. Dusk makes 29.2 at 43 degrees, and just 36.7 at 23.
+  (engines, limit) = each((3, 44), (5, 23))
+  tab = open_game(from: Setup {
+    helm: Helm { tick: 1, latitude: 0, course: 0 },
+    deck: Deck { engines, homes: 2, workshops: 1 },
+  })
+
+  nearby = [limit + 1, limit, limit - 1, 1 - limit, -limit, -1 - limit]
+  expect nearby.filter(degrees => has_red_line(tab, degrees)) == [limit, -limit]
 }

@@ -64,6 +64,17 @@ test "the gauge's bar is the city's speed and its mark is dusk's, out of 60 km/h
   expect tab.bounding_box(css(".gauge i")).x.is_near(gauge.x + gauge.width / 3.0, 1.0)
 }
 
+test "the gauge shows dusk's speed where the city is, and alarms only if that's the greater" {
+  (latitude, speeds, alarms) =
+    each((600, "20.0 km/h | 20.0 km/h", 0), (-590, "20.0 km/h | 20.5 km/h", 1))
+  tab = open_game(from: Setup {
+    helm: Helm { latitude, course: 750 },
+    deck: deck.Deck { engines: 2, homes: 2, workshops: 2 },
+  })
+
+  expect text_of(tab, "#speeds b") == speeds and tab.count(css("#speeds.alarm")) == alarms
+}
+
 test "the beacon and its charge are scrapped only after asking" {
   carried = deck.Deck { engines: 9, homes: 2, workshops: 0, beacons: 1 }
   tab = open_game(from: Setup { deck: carried, charge: 900 })
