@@ -162,6 +162,12 @@ pub fn Game.advance(edit self) -> List<Outpost> {
 
   claim if is_in_twilight(@helm) and @town.food > 0 { @town.people >= old @town.people }
 
+  // The pilot's silence stays good until the deck or the course is changed.
+  claim if warning.keeps_up_all_the_way(@deck, old @helm) {
+    warning.keeps_up_all_the_way(@deck, @helm)
+      and @deck.top_speed() >= planet.dusk_speed(@helm.latitude)
+  }
+
   // Day burns and night freezes, so each second outside twilight costs a life, and none is born.
   claim if not old @is_over() and not is_in_twilight(@helm) {
     if @helm.tick % 25 == 0 {
