@@ -26,29 +26,55 @@ The game is saved in the browser every second. Tabs share one game, and those no
 
 ## The rules that it keeps
 
-These are proved, of the code in site/src/rules/.
+These are proved of the tick and the orders that the page calls, in site/src/rules/game.stet.
 
 - **Required speed follows from latitude.** Nearer the equator, dusk is never slower and the ground
-  is never poorer. That dusk's speed is within 0.2 km/h of the true cosine's is tested, at every
-  latitude.
+  is never poorer.
 - **Actual speed follows from engines and weight.** Top speed is thrust over total weight, and every
-  building adds weight. A city that's slower than dusk loses ground in every tick. One that's in
-  twilight, fast enough and told to keep pace stays in twilight.
-- **Outposts yield once, and only when reached.** A tick collects just the outposts that the city has
-  drawn level with, within 5° of latitude. Collecting removes them, and adds exactly what they had
-  stored. How fast a store fills is only tested.
+  building adds weight. Full ahead gives that speed, rounded down to a thousandth of a degree in each
+  tick, and no throttle gives more. A city that's slower than dusk loses ground in every tick. One
+  that's in twilight, fast enough and told to keep pace stays in twilight.
+- **Outposts yield once, and only when reached.** A tick collects all the outposts that the city has
+  drawn level with, within 5° of latitude, and no others. It removes them, and apart from that tick's
+  digging and eating, ore and food grow by exactly what they had stored. A store fills evenly in 60
+  seconds, and then stays full. No order collects anything.
+- **Planting leaves one empty outpost where the city is,** of the kind that was asked for, with that
+  ground's crop. It takes the price, and changes nothing else. A mine or a seed bed is refused just
+  when the game is over, ore is short, or another is too near.
 - **What's left behind waits a full circuit.** The city never turns back. A new outpost is a whole
-  circuit away, and missing one puts it off by another.
+  circuit away. Missing one puts it off by another, and it keeps its place and its goods.
 - **The pilot warns first.** An ordinary purchase that slows the city goes through only if the city
   can still match dusk, both where it is and all along its course, and the pilot holds up no purchase
-  after which it could. The page makes the other kind of purchase only once the player has said yes
-  to a question. What that question says, and that the clock waits for the answer, are only tested.
-- Everyone has a bed, the city has an engine and at most 24 buildings, and nobody dies in twilight
-  while there's food.
+  after which it could. A warning has the real speed, and a latitude on the course where dusk is
+  faster.
+- **Overruling the pilot gets round nothing else.** Warned of or not, a purchase adds one building at
+  its full price, and needs the same ore, plot and crew. Scrapping one gives half of its price back.
+- **Day burns and night freezes.** Each second outside twilight costs a life or more, and nobody dies
+  in twilight while there's food left.
+- Everyone has a bed, and the city has an engine and at most 24 buildings. The beacon charges just
+  while living people carry it through the twilight of the tropics.
 
-Everything else is at most tested: the figures and pictures that the page shows, the controls,
-saving, the pilot's advice, the beacon, and that a plain strategy wins on four sample planets. No
-test listens to the sound.
+Of the page itself, site/src/app.stet proves that it builds despite a warning only once the player
+has said yes to that warning. Nor does it scrap the beacon without a yes, or an engine that the pilot
+says is needed.
+
+### Where the proofs stop
+
+- They take three measures from the code, which are tested against real trigonometry: dusk's speed
+  (within 0.2 km/h at every latitude), the ground's richness (within 2 points at every latitude), and
+  whether two places are near (within 3% at sample places). Nearness decides whether an outpost is
+  crowded, or on a deposit.
+- They cover one game, and not the page's swapping it for another. So saving, reloading and sharing
+  between tabs are only tested. If two tabs play within the same second, the first to save wins.
+- A save is checked as it's loaded, and one with too few beds, say, gives way to a new game. That
+  doesn't catch every edit by hand: an outpost can be put behind the city, and a number can be made so
+  large that it overflows. Overflow is checked at run time, and no claim covers a call that panics.
+- The page's claims assume that Stet's experimental runtime behaves as it's described.
+
+Everything else is at most tested: what a question says, that the clock and the keys wait for its
+answer, how fast the clock runs, the figures and pictures that the page shows, the controls, births
+and starving, the pilot's advice, and that a plain strategy wins on four sample planets. No test
+listens to the sound.
 
 ## Where the brief was silent
 
@@ -62,7 +88,8 @@ test listens to the sound.
 ## The code
 
 In site/src/, rules/ is the game, with no vars or views. session.stet holds the game in play and its
-clock, drawing/ paints the canvases, and views/ has the controls.
+clock, drawing/ paints the canvases, and views/ has the controls. The rules' spec functions repeat
+the game's prices and rates on purpose, so a change of balance has to be made in both places.
 
 It uses Stet's look, icons, dialog, tooltips and shortcuts. It leaves out extra/zoomable and
 extra/gestures, because the camera follows the city and a press has to steer at once; toasts, because
