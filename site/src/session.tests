@@ -1,3 +1,4 @@
+import json
 import test_tabs { open_tab, wait }
 import ./helpers { Setup, open_game, text_of, trail_of }
 import ./rules/outposts { Outpost }
@@ -90,4 +91,31 @@ test "a warning can't be overruled once another tab has changed the city" {
   wait(2s)
   expect not second.is_visible("Build anyway")
   expect text_of(second, "#ore .amount, #speeds b") == "80 | 29.1 km/h | 20.0 km/h"
+}
+
+// A tab that's frozen, or in the back/forward cache, doesn't hear what the others save.
+test "a tab that missed another's save follows it, and doesn't save an old city over it" {
+  tab = open_game()
+  wait(1s)
+  later = Setup { town: Town { people: 20, ore: 777, food: 90 } }
+  tab.store(:local, "journey", json.encode(later), is_heard: false)
+  tab.click("Build engine")
+  wait(2s)
+  expect text_of(tab, "#ore .amount") == "777"
+  tab.reload()
+  expect text_of(tab, "#ore .amount") == "777"
+}
+
+test "a tab that missed a quicker win doesn't save a slower one over it" {
+  tab = open_game(from: Setup {
+    helm: helm.Helm { tick: 13_500, distance: 2_700_000, latitude: 200, course: 200 },
+    deck: deck.Deck { engines: 15, homes: 8, workshops: 0, beacons: 1 },
+    charge: 1795,
+  })
+
+  tab.store(:local, "quickest-win", "9000", is_heard: false)
+  tab.click("Play")
+  wait(1s)
+  expect text_of(tab, ".story small") == "Your quickest beacon took 5.0 circuits."
+  expect tab.stored(:local, "quickest-win") == "9000"
 }
