@@ -1,5 +1,5 @@
 import json
-import test_tabs { open_tab, wait }
+import test_tabs { BrowserTab, open_tab, wait }
 import ./helpers { Setup, open_game, text_of, trail_of }
 import ./rules/outposts { Outpost }
 import ./rules/town { Town }
@@ -118,4 +118,33 @@ test "a tab that missed a quicker win doesn't save a slower one over it" {
   wait(1s)
   expect text_of(tab, ".story small") == "Your quickest beacon took 5.0 circuits."
   expect tab.stored(:local, "quickest-win") == "9000"
+}
+
+// These are all the kinds of order that change what's saved.
+type Order = steer | halt | plant | build | overrule | scrap | abandon
+
+fn give(tab: BrowserTab, order: Order) {
+  match order {
+    :steer => tab.press("up")
+    :halt => tab.click("Halt and dig")
+    :plant => tab.click("Plant mine")
+    :build => tab.click("Build engine")
+    :overrule => for button in ["Build home", "Build anyway"] { tab.click(button) }
+    :scrap => tab.click("Scrap workshop")
+    :abandon => for button in ["New city", "Abandon it"] { tab.click(button) }
+  }
+}
+
+// The pilot would warn this city against another home.
+const turning = Setup { helm: helm.Helm { latitude: 600, course: 560 } }
+
+test "whatever is done in a tab that missed a save, that save is kept" {
+  set_time_limit(120s)
+  tab = open_game(from: turning)
+  later = Setup { town: Town { people: 20, ore: 777, food: 90 } }
+  tab.store(:local, "journey", json.encode(later), is_heard: false)
+  if each(false, true) { give(tab, each(Order.all)) } else { tab.click("Play") }
+  wait(1200ms)
+  tab.reload()
+  expect text_of(tab, "#latitude, #ore .amount") == "60°N | 777"
 }
