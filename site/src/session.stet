@@ -82,7 +82,7 @@ task keep_record {
 
   sound.play(:triumph)
   ticks = @current.helm.tick
-  @record.set(min(ticks, @quickest_win else ticks))
+  @record.change(best => best = min(ticks, best else ticks))
 }
 
 fn new_game() -> Game { Game(Random.below(1_000_000)) }
@@ -103,8 +103,18 @@ fn follow_other_tab() {
   if @saved.value is some(game) { take_up(game) }
 }
 
+type Outdated {}
+
+// A tab that was frozen hasn't heard what the others saved, and finds out here.
 fn save() {
-  if @saved.value != @current { @saved.set(@current) }
+  (seen, playing) = (@saved.value, @current)
+  if seen == playing { return }
+  @saved.change(newest => {
+    if newest != seen { fail Outdated {} }
+    newest = copy playing
+  }) catch _ {
+    follow_other_tab()
+  }
 }
 
 task save_often {
