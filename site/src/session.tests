@@ -148,3 +148,13 @@ test "whatever is done in a tab that missed a save, that save is kept" {
   tab.reload()
   expect text_of(tab, "#latitude, #ore .amount") == "60°N | 777"
 }
+
+test "a purchase that couldn't be saved is saved once there's room" {
+  tab = open_game()
+  tab.set_storage_full(true)
+  tab.click("Build engine")
+  wait(1200ms)
+  tab.set_storage_full(false)
+  tab.reload()
+  expect text_of(tab, "#ore .amount") == "80"
+}
