@@ -23,8 +23,8 @@ pub fn trail_of(outposts: [Outpost]) -> Trail {
 }
 
 // Few frames keep the tests quick. The game still plays every tick.
-pub fn open_game(from: Setup = Setup {}) -> BrowserTab {
-  tab = open_blank_tab()
+pub fn open_game(from: Setup = Setup {}, browser: Str = "tab") -> BrowserTab {
+  tab = open_blank_tab(browser: browser)
   tab.store(:local, "journey", json.encode(from))
   tab.visit("/")
   tab.set_frame_rate(5)

@@ -106,13 +106,14 @@ test "a tab that missed another's save follows it, and doesn't save an old city 
   expect text_of(tab, "#ore .amount") == "777"
 }
 
-test "a tab that missed a quicker win doesn't save a slower one over it" {
-  tab = open_game(from: Setup {
-    helm: helm.Helm { tick: 13_500, distance: 2_700_000, latitude: 200, course: 200 },
-    deck: deck.Deck { engines: 15, homes: 8, workshops: 0, beacons: 1 },
-    charge: 1795,
-  })
+const about_to_win = Setup {
+  helm: helm.Helm { tick: 13_500, distance: 2_700_000, latitude: 200, course: 200 },
+  deck: deck.Deck { engines: 15, homes: 8, workshops: 0, beacons: 1 },
+  charge: 1795,
+}
 
+test "a tab that missed a quicker win doesn't save a slower one over it" {
+  tab = open_game(from: about_to_win)
   tab.store(:local, "quickest-win", "9000", is_heard: false)
   tab.click("Play")
   wait(1s)
@@ -157,4 +158,21 @@ test "a purchase that couldn't be saved is saved once there's room" {
   tab.set_storage_full(false)
   tab.reload()
   expect text_of(tab, "#ore .amount") == "80"
+}
+
+test "storage that was full for a while ends up with all that it would have had" {
+  set_time_limit(120s)
+  tabs = ["roomy", "cramped"].map(browser => open_game(from: about_to_win, browser: browser))
+  tabs[1].set_storage_full(true)
+  for tab in tabs {
+    tab.click("Plant on every lode and spring we cross")
+    tab.click("Play")
+  }
+
+  wait(1200ms)
+  tabs[1].set_storage_full(false)
+  wait(1s)
+  keys = tabs[0].stored_keys(:local)
+  expect keys.size >= 3
+  expect keys.filter(key => tabs[1].stored(:local, key) != tabs[0].stored(:local, key)) == []
 }
