@@ -81,8 +81,7 @@ task keep_record {
   run while @current.is_won()
 
   sound.play(:triumph)
-  ticks = @current.helm.tick
-  @record.change(best => best = min(ticks, best else ticks))
+  save_win(@current.helm.tick)
 }
 
 fn new_game() -> Game { Game(Random.below(1_000_000)) }
@@ -103,12 +102,20 @@ fn follow_other_tab() {
   if @saved.value is some(game) { take_up(game) }
 }
 
+// A slot holds a value even if it failed to save it, and doesn't try again by itself.
+fn save() {
+  if @saved.value != @current or @saved.has_failed { save_journey() }
+  if @record.has_failed and @quickest_win is some(ticks) { save_win(ticks) }
+  if @planting_choice.has_failed { @planting_choice.set(@plants_on_deposits) }
+}
+
+fn save_win(ticks: Int) { @record.change(best => best = min(ticks, best else ticks)) }
+
 type Outdated {}
 
 // A tab that was frozen hasn't heard what the others saved, and finds out here.
-fn save() {
+fn save_journey() {
   (seen, playing) = (@saved.value, @current)
-  if seen == playing { return }
   @saved.change(newest => {
     if newest != seen { fail Outdated {} }
     newest = copy playing
