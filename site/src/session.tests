@@ -176,3 +176,16 @@ test "storage that was full for a while ends up with all that it would have had"
   expect keys.size >= 3
   expect keys.filter(key => tabs[1].stored(:local, key) != tabs[0].stored(:local, key)) == []
 }
+
+test "an engine that's bought in one window stays bought, though another was playing" {
+  set_time_limit(120s)
+  first = open_game()
+  first.click("Play")
+  wait(500ms)
+  second = open_tab("/")
+  second.set_frame_rate(5)
+  second.click("Build engine")
+  wait(1200ms)
+  for tab in [first, second] { expect text_of(tab, "#speeds b") == "29.1 km/h | 20.0 km/h" }
+  expect first.is_visible("Play")
+}
