@@ -189,3 +189,14 @@ test "an engine that's bought in one window stays bought, though another was pla
   for tab in [first, second] { expect text_of(tab, "#speeds b") == "29.1 km/h | 20.0 km/h" }
   expect first.is_visible("Play")
 }
+
+test "every order reaches the other tabs at once, so that their next save can't undo it" {
+  set_time_limit(120s)
+  first = open_game(from: turning)
+  second = open_tab("/")
+  figures = "#latitude, #ore .amount, #speeds b, .segmented [aria-pressed=true], .sighting"
+  earlier = text_of(first, figures)
+  give(second, each(Order.all))
+  expect text_of(second, figures) != earlier
+  expect text_of(first, figures) == text_of(second, figures)
+}
