@@ -73,7 +73,7 @@ fn play_tick() {
   for outpost in collected { @recent_harvests.push(Harvest { outpost, tick }) }
   @recent_harvests.retain(harvest => tick - harvest.tick < 3 * planet.ticks_per_second)
   for kind in [Kind.mine, Kind.seed_bed] {
-    if @plants_on_deposits and @current.is_on_deposit(kind) { plant(kind) }
+    if @plants_on_deposits and @current.is_on_deposit(kind) { plant_if_allowed(kind) }
   }
 }
 
@@ -124,6 +124,7 @@ fn save_journey() {
   }
 }
 
+// This saves what the clock does. An order is saved at once, or a tab that's playing would undo it.
 task save_often {
   loop {
     await sleep(1s)
@@ -143,7 +144,9 @@ pub action start_over() {
 
   is_sure = @current.is_over()
     or await dialog.confirm("Abandon this city?", accept: "Abandon it", is_destructive: true)
-  if is_sure { take_up(new_game()) }
+  if not is_sure { return }
+  take_up(new_game())
+  save()
 }
 
 pub fn pause() { @is_paused = true }
@@ -152,16 +155,25 @@ pub fn toggle_pause() { @is_paused = not @is_paused }
 
 pub fn toggle_hurry() { @is_hurrying = not @is_hurrying }
 
-pub fn set_throttle(throttle: Throttle) { @current.set_throttle(throttle) }
+pub fn set_throttle(throttle: Throttle) {
+  @current.set_throttle(throttle)
+  save()
+}
 
 // A course into the polar ice stops at its edge.
 pub fn steer_to(degrees: Int) {
   @current.steer((degrees * 10).clamp(-planet.max_latitude, planet.max_latitude))
+  save()
 }
 
 pub fn set_planting_on_deposits(is_on: Bool) { @planting_choice.set(is_on) }
 
 pub fn plant(kind: Kind) {
+  plant_if_allowed(kind)
+  save()
+}
+
+fn plant_if_allowed(kind: Kind) {
   // A refusal needs no reply, since the button is already disabled.
   @current.plant(kind) catch _ { return }
   sound.play(:planted)
@@ -179,13 +191,16 @@ pub action build(building: Building) {
   }
 
   sound.play(:built)
+  save()
 }
 
 pub action scrap(building: Building) {
   skip if running
 
   if @current.scrapping_refusal(building) is not none { return }
-  if await agrees_to_scrap(building) { @current.scrap(building) }
+  if not await agrees_to_scrap(building) { return }
+  @current.scrap(building)
+  save()
 }
 
 fn agrees_to_scrap(building: Building) -> Bool {
