@@ -200,3 +200,11 @@ test "every order reaches the other tabs at once, so that their next save can't 
   expect text_of(second, figures) != earlier
   expect text_of(first, figures) == text_of(second, figures)
 }
+
+test "a question about abandoning one city can't be used to abandon another" {
+  tab = open_game()
+  tab.click("New city")
+  expect tab.is_visible("Abandon it")
+  tab.store(:local, "journey", json.encode(about_to_win))
+  expect not tab.is_visible("Abandon it")
+}
