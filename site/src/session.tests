@@ -1,5 +1,5 @@
 import json
-import test_tabs { BrowserTab, open_tab, wait }
+import test_tabs { BrowserTab, css, open_tab, wait }
 import ./helpers { Setup, open_game, text_of, trail_of }
 import ./rules/outposts { Outpost }
 import ./rules/town { Town }
@@ -207,4 +207,21 @@ test "a question about abandoning one city can't be used to abandon another" {
   expect tab.is_visible("Abandon it")
   tab.store(:local, "journey", json.encode(about_to_win))
   expect not tab.is_visible("Abandon it")
+}
+
+test "whichever button asks a question, another tab's save withdraws it" {
+  set_time_limit(120s)
+  heavy = Setup { ..turning, deck: deck.Deck { engines: 5, homes: 3, workshops: 1, beacons: 1 } }
+  tab = open_game(from: heavy)
+  var buttons: List<Text> = ["New city"], asked = 0
+  for it in deck.Building.all { buttons += ["Build {it.name}", "Scrap {it.name}"] }
+  for index, button in buttons {
+    if tab.is_disabled(button) { continue }
+    tab.click(button)
+    asked += tab.count(css("dialog"))
+    tab.store(:local, "journey", json.encode(Setup { ..heavy, charge: index + 1 }))
+    expect text_of(tab, "dialog") == ""
+  }
+
+  expect asked == 5
 }
