@@ -99,6 +99,7 @@ fn follow_other_tab() {
   // A question that's open was about the city as it used to be.
   build.stop()
   scrap.stop()
+  start_over.stop()
   if @saved.value is some(game) { take_up(game) }
 }
 
