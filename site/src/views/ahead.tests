@@ -46,3 +46,11 @@ test "an outpost that's missed gives nothing, and goes to the back of the list" 
 test "an empty circuit says so" {
   expect open_game().is_visible("Nothing is waiting for us. Plant something.")
 }
+
+test "halting doesn't put an outpost on course that there's no room to turn for" {
+  mine = Outpost { kind: :mine, latitude: 750, due: 5000, planted_at: 0, crop: 50 }
+  tab = open_game(from: Setup { trail: trail_of([mine]) })
+  tab.click(css(".sighting"))
+  tab.click("Halt and dig")
+  expect text_of(tab, ".sighting small") == "75°N, 5° ahead | off course"
+}
