@@ -1,6 +1,7 @@
 import json { Json }
 import test_tabs { BrowserTab, css, open_blank_tab }
 import ./rules/deck { Deck }
+import ./rules/game { Game }
 import ./rules/ground { Deposit }
 import ./rules/helm { Helm }
 import ./rules/outposts { Outpost, Trail }
@@ -21,6 +22,8 @@ pub fn trail_of(outposts: [Outpost]) -> Trail {
   for outpost in outposts { trail.add(outpost) }
   trail
 }
+
+pub fn game_of(setup: Setup) -> Game { json.decode<Game>(json.encode(setup)) }
 
 // Few frames keep the tests quick. The game still plays every tick.
 pub fn open_game(from: Setup = Setup {}, browser: Str = "tab") -> BrowserTab {

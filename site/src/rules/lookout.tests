@@ -1,3 +1,7 @@
+import ../helpers { Setup, game_of, trail_of }
+import ./helm { Throttle }
+import ./planet { Latitude }
+
 test "the first wreck is called on course just when the city goes on to collect it" {
   var city = Game(1)
   city.steer(10 * each(40..=70))
@@ -24,4 +28,29 @@ test "a wreck isn't on course if the turn toward it would take too long" {
   city.steer(wreck.latitude)
   if wreck.latitude < 50 { expect not sightings(city, 2)[1].is_on_course }
   if wreck.latitude >= 100 { expect sightings(city, 2)[1].is_on_course }
+}
+
+// A new city lives to cover this much, wherever it is.
+type ShortWay = Int where 1 <= it <= 30_000
+
+test "at any throttle, just those outposts are on course that the city goes on to collect" (
+  latitude: Latitude,
+  course: Latitude,
+  throttle: Throttle,
+  due: ShortWay,
+) {
+  wrecks = List.filled_by(33, row => Outpost {
+    kind: :wreck,
+    latitude: 50 * row - 800,
+    due,
+    planted_at: 0,
+    crop: 1,
+  })
+
+  var city = game_of(Setup { helm: Helm { latitude, course, throttle }, trail: trail_of(wrecks) })
+  promised = sightings(city, wrecks.size).filter(it => it.is_on_course)
+  if throttle == :halt { city.set_throttle(:keep_pace) }
+  var collected = List<Outpost>()
+  while city.helm.distance < due and not city.is_over() { collected.append(city.advance()) }
+  expect promised.map(it => it.outpost.latitude) == collected.map(it => it.latitude)
 }
