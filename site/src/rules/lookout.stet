@@ -22,8 +22,10 @@ pub fn peril(game: Game) -> Peril? {
 
 // The outposts that the city will draw level with first.
 pub fn sightings(game: Game, most: Size) -> List<Sighting> {
-  // The city turns by a tenth of a degree in each tick.
-  turn = game.helm.forecast(game.deck.top_speed(), (game.helm.course - game.helm.latitude).abs())
+  // The city turns by a tenth of a degree in each tick, but only once it's rolling.
+  var rolling = game.helm
+  if rolling.throttle == :halt { rolling.throttle = :keep_pace }
+  turn = rolling.forecast(game.deck.top_speed(), (game.helm.course - game.helm.latitude).abs())
   var nearest = game.trail.standing.sorted_by(it => it.due)
   nearest.truncate(most)
   nearest.map(outpost => {
