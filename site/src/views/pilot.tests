@@ -35,3 +35,13 @@ test "the pilot counts down to night, and the clock stops hurrying" {
   wait(5s)
   expect text_of(tab, ".pilot b") == "We're freezing!"
 }
+
+test "the pilot doesn't say to hold on when the city will freeze before it catches dusk" {
+  // It makes 23.2 km/h against dusk's 22.9, and needs a minute to win back these three degrees.
+  tab = open_game(from: Setup {
+    helm: Helm { tick: 150, distance: 7000, latitude: 550, course: 550 },
+  })
+
+  expect text_of(tab, ".pilot p")
+    == "We need speed to spare. Build engines, or steer nearer the pole."
+}
