@@ -46,12 +46,11 @@ fn danger(city: Game) -> Advice? {
 fn way_out_of_night(city: Game) -> Text {
   if city.helm.throttle == :halt { return "Get the engines going." }
   speed = city.deck.top_speed()
-  if speed > planet.dusk_speed(city.helm.fastest_latitude()) {
-    return "Hold on, we're gaining on dusk."
-  }
+  if speed < planet.dusk_speed(city.helm.fastest_latitude()) { return words.remedy(speed) }
+  if lookout.will_reach_twilight(city) { return "Hold on, we're gaining on dusk." }
 
-  // Only matching dusk's speed would win back no ground.
-  words.remedy(speed - 1)
+  // Barely matching dusk's speed wins back too little ground, or none.
+  "We need speed to spare. Build engines, or steer nearer the pole."
 }
 
 fn chance(city: Game) -> Advice? {

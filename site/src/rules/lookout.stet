@@ -4,11 +4,13 @@ import ./helm { Helm }
 import ./outposts { Outpost }
 import ./planet { Zone, ticks_per_second }
 
+const ticks_foreseen = 15 * ticks_per_second
+
 pub data Sighting { outpost: Outpost, degrees_ahead: Int, is_on_course: Bool }
 pub data Peril { zone: Zone, seconds: Int }
 
 pub fn path_ahead(game: Game) -> List<Helm> {
-  game.helm.forecast(game.deck.top_speed(), 15 * ticks_per_second)
+  game.helm.forecast(game.deck.top_speed(), ticks_foreseen)
 }
 
 // When the city will next be outside twilight, if that's soon.
@@ -18,6 +20,18 @@ pub fn peril(game: Game) -> Peril? {
     zone: exposed.zone(),
     seconds: (exposed.tick - game.helm.tick).ceil_div(ticks_per_second),
   }
+}
+
+// Whether the city will soon be in twilight, with anyone left alive.
+pub fn will_reach_twilight(game: Game) -> Bool {
+  var future = copy game
+  for _ in 0..ticks_foreseen {
+    _ = future.advance()
+    if future.town.people == 0 { return false }
+    if future.helm.zone() == :twilight { return true }
+  }
+
+  false
 }
 
 // The outposts that the city will draw level with first.
