@@ -112,3 +112,12 @@ test "the pilot warns of each kind of weight in the south too, and overruling pa
   tab.click("Build anyway")
   expect text_of(tab, "#ore .amount, #speeds b") == "{ore} | {speed} km/h | 28.2 km/h"
 }
+
+test "the keyboard can find out why a home can't be scrapped" {
+  tab = open_game()
+  tab.press_in("Build home", "tab")
+  wait(400ms)
+  expect text_of(tab, "[role=tooltip]") == "People live there"
+  tab.press("enter")
+  expect text_of(tab, "#ore .amount, #people small") == "120 | 20 beds"
+}
