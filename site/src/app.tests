@@ -24,3 +24,9 @@ test "pressing things at random breaks nothing" {
   tab.run_random_steps(60)
   expect tab.count(css("canvas")) == 3
 }
+
+test "the keyboard can reach every tooltip" {
+  tab = open_tab("/")
+  expect tab.count(css("[data-tip]")) > 0
+  expect tab.count(css("[data-tip]:not(:enabled, [tabindex='0'])")) == 0
+}
