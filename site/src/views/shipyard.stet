@@ -97,6 +97,7 @@ view BuildButton(building: Building) {
   </button>
 }
 
+// One that's refused can still take the focus, so that the keyboard can get at the reason.
 view ScrapButton(building: Building) {
   live refusal = session.current.scrapping_refusal(building)
   live offer = "Scrap one for {session.current.deck.refund(building)} ore"
@@ -105,7 +106,7 @@ view ScrapButton(building: Building) {
     class="ghost icon small"
     aria-label="Scrap {building.name}"
     data-tip={if @refusal is some(reason) { "{excuse(reason)}" } else { @offer }}
-    disabled={@refusal is not none}
+    aria-disabled={@refusal is not none}
     on.click={session.scrap(building)}
   >
     <Icon name={icons.trash_2}/>
