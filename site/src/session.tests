@@ -225,3 +225,11 @@ test "whichever button asks a question, another tab's save withdraws it" {
 
   expect asked == 5
 }
+
+test "a save with an outpost behind the city isn't used" {
+  wreck = Outpost { kind: :wreck, latitude: 600, due: -90_000, planted_at: 0, crop: 50 }
+  tab = open_game(from: Setup { trail: trail_of([wreck]) })
+  tab.click("Play")
+  wait(600ms)
+  expect text_of(tab, "#ore .amount") == "120"
+}
