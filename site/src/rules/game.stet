@@ -44,10 +44,10 @@ pub type Game {
   claim 0 <= @charge <= full_charge
   claim @deck.engines >= 1 and @deck.beacons <= 1 and @deck.plots_used() <= deck.plots
   claim @town.people <= @deck.beds()
+  // No outpost is behind the city, or more than a circuit ahead of it. So one is collected only in
+  // the very tick in which the city crosses its longitude.
+  claim every outpost in @trail.standing { 0 < outpost.due - @helm.distance <= 360_000 }
   // These say what each method may change, and cover any that's added later.
-  claim every pub method {
-    if has_all_ahead(old self) { has_all_ahead(self) }
-  }
   claim every pub method {
     @helm.distance >= old @helm.distance and @deposits == old @deposits
   }
@@ -59,15 +59,7 @@ pub type Game {
 
 pub Game is Json
 
-// No outpost is behind the city, or more than a circuit ahead of it. So one is collected only in
-// the very tick in which the city crosses its longitude.
-spec fn has_all_ahead(game: Game) -> Bool {
-  every outpost in game.trail.standing { 0 < outpost.due - game.helm.distance <= 360_000 }
-}
-
 pub fn Game.new(seed: Int) -> Game {
-  claim has_all_ahead(result)
-
   var trail = Trail()
   for wreck in ground.scatter_wrecks(seed) { trail.add(wreck) }
 
@@ -193,26 +185,23 @@ pub fn Game.advance(edit self) -> List<Outpost> {
 
   if @is_over() { return [] }
   @helm.advance(@deck.top_speed())
+  collected = @trail.collect(@helm.distance, @helm.latitude)
   @town.dig(@digging())
   @town.eat()
-  collected = @harvest()
+  @unload(collected)
   @town.people = @town.people_after(@helm.tick, @helm.lead(), @deck.beds())
   if @is_charging() { @charge += 1 }
   collected
 }
 
-fn Game.harvest(edit self) -> List<Outpost> {
-  claim @town.food == old @town.food + food_in(result, @helm.tick)
-  claim @town.ore == old @town.ore + ore_in(result, @helm.tick)
-  claim are_left_behind(@trail.standing, old @trail.standing, @helm.distance, @helm.latitude)
+fn Game.unload(edit self, collected: [Outpost]) {
+  claim @town.food == old @town.food + food_in(collected, @helm.tick)
+  claim @town.ore == old @town.ore + ore_in(collected, @helm.tick)
 
-  collected = @trail.collect(@helm.distance, @helm.latitude)
   for outpost in collected {
     goods = outpost.stored(@helm.tick)
     if outpost.kind == :seed_bed { @town.food += goods } else { @town.ore += goods }
   }
-
-  collected
 }
 
 spec fn food_in(collected: [Outpost], tick: Int) -> Int {
