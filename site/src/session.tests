@@ -233,3 +233,8 @@ test "a save with an outpost behind the city isn't used" {
   wait(600ms)
   expect text_of(tab, "#ore .amount") == "120"
 }
+
+test "a save with a number that's too large to play gives way to a new game" {
+  tab = open_game(from: Setup { helm: helm.Helm { tick: Int.max_value(), latitude: 0, course: 0 } })
+  expect text_of(tab, "#lead, #latitude") == "level with dusk | 60°N"
+}
