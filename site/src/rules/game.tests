@@ -174,3 +174,34 @@ test "scrapping the beacon loses its charge" {
   game.scrap(:beacon)
   expect game.charge == 0
 }
+
+test "whichever number in a save is made huge, a game that loads can be played" {
+  var city = Game(1)
+  city.plant(:mine)
+  _ = run(edit city, 299)
+  saved = json.encode(city)
+  expect load(saved) == city
+
+  huge = each(Int.max_value(), Int.min_value(), Int.max_value() / 200, 1_000_000_000_000_000)
+  for damaged in with_each_number_as(saved, huge) {
+    var loaded = load(damaged) else continue
+    loaded.plant(:seed_bed) catch _ {}
+    expect run(edit loaded, 2).size <= 1
+  }
+}
+
+fn load(saved: Str) -> Game? { json.try_decode<Game>(saved) }
+
+fn with_each_number_as(saved: Str, number: Int) -> List<Text> {
+  var versions = List<Text>()
+  for start in 1..saved.size {
+    end = saved.bytes.skip(start, number_bytes)
+    if saved[start - 1] == ':' and end > start {
+      versions.push("{saved[..start]}{number}{saved[end..]}")
+    }
+  }
+
+  versions
+}
+
+const number_bytes = ascii_set("-0123456789")
