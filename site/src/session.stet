@@ -3,7 +3,7 @@ import storage
 import widgets/dialog
 import ./drawing/scene { Harvest, Scene }
 import ./rules/deck { Building }
-import ./rules/game { Game }
+import ./rules/game { Game, resumable }
 import ./rules/helm { Throttle }
 import ./rules/lookout
 import ./rules/outposts { Kind }
@@ -14,7 +14,7 @@ import ./words
 
 live saved = storage.slot<Game?>("journey", none, on.outside_change: follow_other_tab())
 
-pub var current = @saved.value else new_game()
+pub var current = resumable(@saved.value) else new_game()
 pub var is_paused = true
 pub var is_hurrying = false
 var recent_harvests: List<Harvest> = []
@@ -100,7 +100,7 @@ fn follow_other_tab() {
   build.stop()
   scrap.stop()
   start_over.stop()
-  if @saved.value is some(game) { take_up(game) }
+  if resumable(@saved.value) is some(game) { take_up(game) }
 }
 
 // A slot holds a value even if it failed to save it, and doesn't try again by itself.

@@ -190,7 +190,7 @@ test "whichever number in a save is made huge, a game that loads can be played" 
   }
 }
 
-fn load(saved: Str) -> Game? { json.try_decode<Game>(saved) }
+fn load(saved: Str) -> Game? { resumable(json.try_decode<Game>(saved)) }
 
 fn with_each_number_as(saved: Str, number: Int) -> List<Text> {
   var versions = List<Text>()

@@ -44,7 +44,7 @@ pub spec fn is_within_reach(outpost: Outpost, distance: Int, latitude: Latitude)
 }
 
 // `sown` adds up the crop of every outpost that there has been, and `spent` of those collected.
-pub type Trail { pub readonly standing: List<Outpost>, sown: Int, spent: Int }
+pub type Trail { pub readonly standing: List<Outpost>, pub readonly sown: Int, spent: Int }
   // Each crop is either still out there or has been collected, and none is counted twice.
   claim @spent + @standing.sum(outpost => outpost.crop) == @sown
 
