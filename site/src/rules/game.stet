@@ -53,6 +53,7 @@ pub type Game {
   }
   claim every pub method except [advance] { is_unmoved(old @helm, @helm) }
   claim every pub method except [advance] { @town == Town { ..old @town, ore: @town.ore } }
+  claim every pub method except [advance, scrap] { @charge == old @charge }
   claim every pub method except [advance, plant] { @trail.standing == old @trail.standing }
   claim every pub method except [advance, scrap] { @town.ore <= old @town.ore }
   claim every pub method except [build, build_despite_warning, scrap] { @deck == old @deck }
@@ -166,6 +167,14 @@ pub fn Game.advance(edit self) -> List<Outpost> {
 
   claim if is_in_twilight(@helm) and @town.food > 0 { @town.people >= old @town.people }
 
+  // In twilight, people come and go one at a time, every three seconds. Hunger takes one, and one
+  // is born if there's a spare bed and a unit of food for everyone.
+  claim if not old @is_over() and is_in_twilight(@helm) {
+    has_room = old @town.people < 10 * @deck.homes and old @town.people <= @town.food
+    change = if @town.food == 0 { -1 } else if has_room { 1 } else { 0 }
+    @town.people == old @town.people + (if @helm.tick % 75 == 0 { change } else { 0 })
+  }
+
   // The pilot's silence stays good until the deck or the course is changed.
   claim if warning.keeps_up_all_the_way(@deck, old @helm) {
     warning.keeps_up_all_the_way(@deck, @helm)
@@ -179,6 +188,12 @@ pub fn Game.advance(edit self) -> List<Outpost> {
     } else {
       @town.people == old @town.people
     }
+  }
+
+  // A brush with either can't wipe a city out. Each degree outside adds at most one death in 200.
+  claim {
+    degrees_outside = max(0, helm.lead_of(@helm).abs() - 20_000) / 1000
+    200 * (old @town.people - @town.people - 1) <= old @town.people * degrees_outside
   }
 
   claim @charge == old @charge + (if not old @is_over() and earns_charge(self) { 1 } else { 0 })
