@@ -32,6 +32,13 @@ claim before game.Game.scrap(_, building) {
     or (building != :beacon and game.Game.scrapping_warning(_, building) returned none)
 }
 
+// A city that's still alive is abandoned only after a yes.
+claim before session.found_city() {
+  dialog.confirm returned true or game.Game.is_over returned true
+}
+
+claim never uses session.take_up except [session.found_city, session.follow_other_tab]
+
 view Page() {
   <main class="dark" on.keydown={commands.press(event)}>
     <div class="logbook">

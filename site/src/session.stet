@@ -145,7 +145,10 @@ pub action start_over() {
 
   is_sure = @current.is_over()
     or await dialog.confirm("Abandon this city?", accept: "Abandon it", is_destructive: true)
-  if not is_sure { return }
+  if is_sure { found_city() }
+}
+
+fn found_city() {
   take_up(new_game())
   save()
 }
