@@ -70,3 +70,12 @@ test "both dashed red lines move toward the equator as the city gains engines" {
   nearby = [limit + 1, limit, limit - 1, 1 - limit, -limit, -1 - limit]
   expect nearby.filter(degrees => has_red_line(tab, degrees)) == [limit, -limit]
 }
+
+test "a city that's too slow for any latitude has its red line at the edge of the ice" {
+  tab = open_game(from: Setup {
+    helm: Helm { tick: 1, latitude: 0, course: 0 },
+    deck: Deck { engines: 1, homes: 8, workshops: 0, beacons: 1 },
+  })
+
+  expect has_red_line(tab, 80) and has_red_line(tab, -80)
+}
