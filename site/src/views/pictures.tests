@@ -1,8 +1,10 @@
-import test_tabs { BrowserTab, TestColor, css }
+import json
+import test_tabs { BrowserTab, TestColor, css, wait }
 import ../helpers { Setup, open_game, trail_of }
 import ../rules/deck { Deck }
 import ../rules/helm { Helm }
 import ../rules/outposts { Outpost }
+import ../rules/planet
 
 with test_tabs
 
@@ -78,4 +80,19 @@ test "a city that's too slow for any latitude has its red line at the edge of th
   })
 
   expect has_red_line(tab, 80) and has_red_line(tab, -80)
+}
+
+test "at any speed, the red line encloses every degree at which dusk is faster" {
+  set_time_limit(120s)
+  tab = open_game()
+  for engines in 1..=15 {
+    deck = Deck { engines, homes: 8, workshops: 0, beacons: 1 }
+    helm = Helm { tick: 1, latitude: 0, course: 0 }
+    tab.store(:local, "journey", json.encode(Setup { helm, deck }))
+    wait(200ms)
+    too_fast = List
+      .filled_by(80, degrees => planet.dusk_speed(10 * degrees))
+      .count(it => it > deck.top_speed())
+    expect has_red_line(tab, too_fast)
+  }
 }
