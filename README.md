@@ -22,7 +22,8 @@ It's written in Stet, whose pages are experimental. It has been tried only in Ch
 - **Gain a lead** at full ahead, and spend it on a dive to richer ground, or on a halt to dig.
 - **Pause** (P) to think, since orders still work. "How to play" has the rest.
 
-The game is saved in the browser every second. Tabs share one game, and those not in use pause.
+The game is saved in the browser after each order, and every second. Tabs share one game, and an
+order in one pauses the others.
 
 ## The rules that it keeps
 
@@ -49,32 +50,36 @@ These are proved of the tick and the orders that the page calls, in site/src/rul
   faster.
 - **Overruling the pilot gets round nothing else.** Warned of or not, a purchase adds one building at
   its full price, and needs the same ore, plot and crew. Scrapping one gives half of its price back.
-- **Day burns and night freezes.** Each second outside twilight costs a life or more, and nobody dies
-  in twilight while there's food left.
+- **Day burns and night freezes.** Each whole second outside twilight costs a life, and at most
+  another one in 200 for each degree outside. In twilight, someone starves every three seconds if
+  there's no food, or is born if there's a spare bed and food for all, and nobody else comes or goes.
 - Everyone has a bed, and the city has an engine and at most 24 buildings. The beacon charges just
   while living people carry it through the twilight of the tropics.
 
 Of the page itself, site/src/app.stet proves that it builds despite a warning only once the player
 has said yes to that warning. Nor does it scrap the beacon without a yes, or an engine that the pilot
-says is needed.
+says is needed. Nor does it found a new city in place of a living one.
 
 ### Where the proofs stop
 
 - They take three measures from the code, which are tested against real trigonometry: dusk's speed
   (within 0.2 km/h at every latitude), the ground's richness (within 2 points at every latitude), and
-  whether two places are near (within 3% at sample places). Nearness decides whether an outpost is
-  crowded, or on a deposit.
+  whether two places are near (within 3% on a flat local map, at sample places up to 67°). Nearness
+  decides whether an outpost is crowded, or on a deposit. On the sphere, the 12° between outposts
+  can be from 10° to 14° near a pole.
 - They cover one game, and not the page's swapping it for another. So saving, reloading and sharing
-  between tabs are only tested. If two tabs play within the same second, the first to save wins.
-- A save is checked as it's loaded, and one with too few beds, say, gives way to a new game. That
-  doesn't catch every edit by hand: an outpost can be put behind the city, and a number can be made so
-  large that it overflows. Overflow is checked at run time, and no claim covers a call that panics.
+  between tabs are only tested. Of two tabs whose clocks are running, the first to save pauses the
+  other, which loses up to a second of travel. A tab that was frozen catches up when it next tries to
+  save, and drops the order that it was just given.
+- A save is checked as it's loaded. One with too few beds, an outpost behind the city or a number
+  beyond 10¹⁵, say, gives way to a new game. Overflow is checked at run time, and no claim covers a
+  call that panics.
 - The page's claims assume that Stet's experimental runtime behaves as it's described.
 
 Everything else is at most tested: what a question says, that the clock and the keys wait for its
-answer, how fast the clock runs, the figures and pictures that the page shows, the controls, births
-and starving, the pilot's advice, and that a plain strategy wins on four sample planets. No test
-listens to the sound.
+answer, that one yes builds or scraps only one thing, how fast the clock runs, the figures and
+pictures that the page shows, the controls, the pilot's advice, and that a plain strategy wins on
+four sample planets. No test listens to the sound.
 
 ## Where the brief was silent
 
@@ -84,6 +89,16 @@ listens to the sound.
   Scrapping one does, if the city would then be too slow.
 - The player may overrule the pilot.
 - Steering north or south costs no speed.
+- For a halted city, "on course" means that it would collect the outpost if it kept pace from here.
+
+These are questions for the owner:
+
+- Should a deposit take just one outpost at a time? Two can fit on its opposite edges, and the
+  planting switch then buys both.
+- Should that switch skip a mine that would cost more ore than it yields? It plants on every lode.
+- Should the player be told when a damaged save gives way to a new game? Nothing is said.
+- Should a save outlast a browser that's killed? That can lose the last minute, and preventing it
+  means moving saves to another storage area.
 
 ## The code
 

@@ -12,7 +12,7 @@ import ./warning { Warning }
 // Halting multiplies the ore that's dug by this, and so does a deposit an outpost's crop.
 pub const bonus = 3
 
-// This is a deposit's width, so that one can't be packed with outposts.
+// This is about a deposit's width, so a second outpost fits on one only at its very edge.
 const outpost_spacing = 2 * ground.deposit_radius
 
 // It takes this many people to raise the beacon. It charges only in the twilight of the tropics,
