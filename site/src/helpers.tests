@@ -23,6 +23,13 @@ pub fn trail_of(outposts: [Outpost]) -> Trail {
   trail
 }
 
+// Each of these makes the next outpost dearer. They're at 30°S, out of a northern city's way.
+pub fn far_mines(count: Size) -> Trail {
+  trail_of(List.filled_by(count, index => {
+    Outpost { kind: :mine, latitude: -300, due: 5000 * (index + 1), planted_at: 0, crop: 36 }
+  }))
+}
+
 pub fn game_of(setup: Setup) -> Game { json.decode<Game>(json.encode(setup)) }
 
 // Few frames keep the tests quick. The game still plays every tick.

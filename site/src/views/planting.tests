@@ -1,5 +1,5 @@
-import test_tabs { wait }
-import ../helpers { Setup, open_game, text_of }
+import test_tabs { BrowserTab, role, wait }
+import ../helpers { Setup, far_mines, open_game, text_of }
 import ../rules/ground { Deposit, Place }
 
 with test_tabs
@@ -31,4 +31,43 @@ test "deposits are planted by themselves only if the switch is on" {
   tab.click("Play")
   wait(12s)
   expect text_of(tab, "[aria-label='Plant mine'] .ore") == price
+}
+
+// The next outpost costs 6 ore, and 2 more for each one that's standing, so its price counts them.
+fn ore_and_price(tab: BrowserTab) -> Text {
+  text_of(tab, "#ore .amount, [aria-label='Plant mine'] .ore")
+}
+
+test "the switch buys a mine, and the pilot urges it, only if it yields more than it costs" {
+  set_time_limit(120s)
+  (standing, before, headline, after) = each(
+    (14, "120 | 34 ore", "A lode, right under us", "86 | 36 ore"),
+    (15, "120 | 36 ore", "Every bed is taken", "120 | 36 ore"),
+    (16, "120 | 38 ore", "Every bed is taken", "120 | 38 ore"),
+  )
+  tab = open_game(from: Setup { deposits: [lode], trail: far_mines(standing) })
+  expect ore_and_price(tab) == before and text_of(tab, ".pilot b") == headline
+  expect text_of(tab, "[aria-label='Plant mine'] small") == "On a lode: ×3 | yields 36 ore"
+  tab.click(role(:switch))
+  tab.click("Play")
+  wait(1s)
+  expect ore_and_price(tab) == after
+}
+
+test "the button and its key plant a mine that doesn't pay" {
+  tab = open_game(from: Setup { deposits: [lode], trail: far_mines(16) })
+  if each(false, true) { tab.press("m") } else { tab.click("Plant mine") }
+  expect ore_and_price(tab) == "82 | 40 ore"
+}
+
+test "a seed bed on a spring is urged and bought, though it costs more than it yields" {
+  spring_here = Deposit { ..spring, place: lode.place }
+  tab = open_game(from: Setup { deposits: [spring_here], trail: far_mines(16) })
+  expect text_of(tab, "[aria-label='Plant seed bed'] :is(.ore, small)")
+    == "38 ore | On a spring: ×3 | yields 24 food"
+  expect text_of(tab, ".pilot b") == "A spring, right under us"
+  tab.click(role(:switch))
+  tab.click("Play")
+  wait(1s)
+  expect ore_and_price(tab) == "82 | 40 ore"
 }
