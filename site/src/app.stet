@@ -32,6 +32,11 @@ claim before game.Game.scrap(_, building) {
     or (building != :beacon and game.Game.scrapping_warning(_, building) returned none)
 }
 
+// Only the player's own order buys a mine that yields no more ore than it costs.
+claim before game.Game.plant(city, kind) {
+  kind != :mine or city.crop_here(:mine) > city.outpost_price()
+} except [session.plant]
+
 // A city that's still alive is abandoned only after a yes.
 claim before session.found_city() {
   dialog.confirm returned true or game.Game.is_over returned true
