@@ -17,7 +17,9 @@ It's written in Stet, whose pages are experimental. It has been tried only in Ch
 - **Steer** by pressing the globe, or with ↑ and ↓. Between the dashed red lines, dusk is faster
   than you.
 - **Plant** mines (M) on gold lodes and seed beds (S) on blue springs, where they yield triple. Pass
-  within 5° of one, or of a wreck, to collect it.
+  within 5° of one, or of a wreck, to collect it. The planting switch does it for you, on every
+  spring, and on a lode as soon as the mine would yield more ore than it costs. The pilot points out
+  the same ones. By hand, you can plant a mine that doesn't pay.
 - **Build** engines (E), homes (H), workshops (W), and at last the beacon (B).
 - **Gain a lead** at full ahead, and spend it on a dive to richer ground, or on a halt to dig.
 - **Pause** (P) to think, since orders still work. "How to play" has the rest.
@@ -42,6 +44,10 @@ These are proved of the tick and the orders that the page calls, in site/src/rul
 - **Planting leaves one empty outpost where the city is,** of the kind that was asked for, with that
   ground's crop. It takes the price, and changes nothing else. A mine or a seed bed is refused just
   when the game is over, ore is short, or another is too near.
+- **The planting switch never buys a mine at a loss,** or at a tie. Its step buys a mine on a lode
+  just when it may be planted and its ripe yield is more than its price, and a seed bed on a spring
+  whenever it may be planted. That the page takes this step in every tick, and only while the switch
+  is on, is only tested.
 - **What's left behind waits a full circuit.** The city never turns back. A new outpost is a whole
   circuit away. Missing one puts it off by another, and it keeps its place and its goods.
 - **The pilot warns first.** An ordinary purchase that slows the city goes through only if the city
@@ -58,7 +64,8 @@ These are proved of the tick and the orders that the page calls, in site/src/rul
 
 Of the page itself, site/src/app.stet proves that it builds despite a warning only once the player
 has said yes to that warning. Nor does it scrap the beacon without a yes, or an engine that the pilot
-says is needed. Nor does it found a new city in place of a living one.
+says is needed. Nor does it found a new city in place of a living one. Apart from the Plant order,
+only its clock plants, and never a mine that yields no more than it costs.
 
 ### Where the proofs stop
 
@@ -95,7 +102,6 @@ These are questions for the owner:
 
 - Should a deposit take just one outpost at a time? Two can fit on its opposite edges, and the
   planting switch then buys both.
-- Should that switch skip a mine that would cost more ore than it yields? It plants on every lode.
 - Should the player be told when a damaged save gives way to a new game? Nothing is said.
 - Should a save outlast a browser that's killed? That can lose the last minute, and preventing it
   means moving saves to another storage area.

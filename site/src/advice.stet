@@ -66,7 +66,7 @@ fn chance(city: Game) -> Advice? {
 }
 
 fn can_plant_on_deposit(city: Game, kind: Kind) -> Bool {
-  city.is_on_deposit(kind) and city.planting_refusal(kind) is none
+  city.is_worth_planting(kind) and city.planting_refusal(kind) is none
 }
 
 fn next_step(city: Game) -> Advice {

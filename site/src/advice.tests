@@ -2,6 +2,7 @@ import ./helpers { Setup, far_mines, game_of }
 import ./rules/deck { Deck }
 import ./rules/ground { Deposit, Place }
 import ./rules/helm { Helm }
+import ./rules/outposts { Kind }
 import ./rules/town { Town }
 
 test "a freezing city is told to hold on just when that brings it out alive within 15 seconds" {

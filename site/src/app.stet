@@ -32,10 +32,8 @@ claim before game.Game.scrap(_, building) {
     or (building != :beacon and game.Game.scrapping_warning(_, building) returned none)
 }
 
-// Only the player's own order buys a mine that yields no more ore than it costs.
-claim before game.Game.plant(city, kind) {
-  kind != :mine or city.crop_here(:mine) > city.outpost_price()
-} except [session.plant]
+// Apart from the player's order, only the clock plants, and it has a claim about what it may buy.
+claim never uses game.Game.plant except [session.plant, session.play_tick]
 
 // A city that's still alive is abandoned only after a yes.
 claim before session.found_city() {

@@ -66,6 +66,11 @@ task slow_for_peril {
 }
 
 fn play_tick() {
+  // The planting switch never buys a mine that yields no more ore than it costs.
+  claim before Game.plant(city, kind) {
+    kind != :mine or city.crop_here(:mine) > city.outpost_price()
+  }
+
   @earlier_helm = @current.helm
   collected = @current.advance()
   if not collected.is_empty() { sound.play(:harvested) }
@@ -73,7 +78,7 @@ fn play_tick() {
   for outpost in collected { @recent_harvests.push(Harvest { outpost, tick }) }
   @recent_harvests.retain(harvest => tick - harvest.tick < 3 * planet.ticks_per_second)
   for kind in [Kind.mine, Kind.seed_bed] {
-    if @plants_on_deposits and @current.is_on_deposit(kind) { plant_if_allowed(kind) }
+    if @plants_on_deposits and @current.plant_if_worthwhile(kind) { sound.play(:planted) }
   }
 }
 
@@ -173,14 +178,10 @@ pub fn steer_to(degrees: Int) {
 pub fn set_planting_on_deposits(is_on: Bool) { @planting_choice.set(is_on) }
 
 pub fn plant(kind: Kind) {
-  plant_if_allowed(kind)
-  save()
-}
-
-fn plant_if_allowed(kind: Kind) {
   // A refusal needs no reply, since the button is already disabled.
   @current.plant(kind) catch _ { return }
   sound.play(:planted)
+  save()
 }
 
 pub action build(building: Building) {

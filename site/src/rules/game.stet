@@ -54,7 +54,9 @@ pub type Game {
   claim every pub method except [advance] { is_unmoved(old @helm, @helm) }
   claim every pub method except [advance] { @town == Town { ..old @town, ore: @town.ore } }
   claim every pub method except [advance, scrap] { @charge == old @charge }
-  claim every pub method except [advance, plant] { @trail.standing == old @trail.standing }
+  claim every pub method except [advance, plant, plant_if_worthwhile] {
+    @trail.standing == old @trail.standing
+  }
   claim every pub method except [advance, scrap] { @town.ore <= old @town.ore }
   claim every pub method except [build, build_despite_warning, scrap] { @deck == old @deck }
 
@@ -297,6 +299,38 @@ pub fn Game.plant(edit self, kind: Kind) {
   @trail.add(Outpost { kind, latitude: @helm.latitude, due, planted_at: @helm.tick, crop })
 }
 
+// What the planting switch buys, and the pilot points out. Food isn't ore, so a seed bed on a
+// spring is worth any price.
+pub fn Game.is_worth_planting(self, kind: Kind) -> Bool {
+  @is_on_deposit(kind) and (kind == :seed_bed or @crop_here(kind) > @outpost_price())
+}
+
+// Returns whether it planted.
+pub fn Game.plant_if_worthwhile(edit self, kind: Kind) -> Bool {
+  claim result == is_good_buy(old self, kind)
+  claim if not result { identical(self, old self) }
+  claim if result {
+    @trail.standing.last() is some(newest)
+      and is_planted_by(old self, kind, newest)
+      and @trail.standing == old @trail.standing + [newest]
+      and has_paid(old @town, @town, planting_price(old self))
+  }
+
+  // Once it's ripe, a mine that's bought in this way more than makes up for the ore that it took.
+  claim if result and kind == :mine {
+    @trail.standing.last() is some(newest) and @town.ore + newest.crop > old @town.ore
+  }
+
+  if not @is_worth_planting(kind) { return false }
+  @plant(kind) catch _ { return false }
+  true
+}
+
+spec fn is_good_buy(game: Game, kind: Kind) -> Bool {
+  is_loss = kind == :mine and promised_crop(game, kind) <= planting_price(game)
+  is_favored(game, kind) and may_plant(game, kind) and not is_loss
+}
+
 // Outposts have to be 12 degrees apart, though a wreck is never in the way.
 spec fn may_plant(game: Game, kind: Kind) -> Bool {
   is_crowded = any it in game.trail.standing {
@@ -322,13 +356,16 @@ spec fn is_planted_by(game: Game, kind: Kind, outpost: Outpost) -> Bool {
 // On the richest ground, a seed bed yields 32 and a mine 48, or triple on the right kind of
 // deposit.
 spec fn promised_crop(game: Game, kind: Kind) -> Int {
-  is_favored = any it in game.deposits { it.favors == kind and is_near(game, it.place, 6000) }
   best = match kind {
-    :seed_bed => if is_favored { 96 } else { 32 }
-    else => if is_favored { 144 } else { 48 }
+    :seed_bed => if is_favored(game, kind) { 96 } else { 32 }
+    else => if is_favored(game, kind) { 144 } else { 48 }
   }
 
   best * planet.richness(game.helm.latitude) / 100
+}
+
+spec fn is_favored(game: Game, kind: Kind) -> Bool {
+  any it in game.deposits { it.favors == kind and is_near(game, it.place, 6000) }
 }
 
 // Here the proofs stop, since they share `is_within` with the code. It's tested in ground.tests.

@@ -15,7 +15,7 @@ pub view Planting() {
         checked={session.plants_on_deposits}
         on.change={session.set_planting_on_deposits(checked)}
       />
-      "Plant on every lode and spring we cross"
+      "Plant on every spring we cross, and every lode that pays"
     </label>
   </section>
 }

@@ -1,6 +1,8 @@
 import test_tabs { BrowserTab, role, wait }
 import ../helpers { Setup, far_mines, open_game, text_of }
 import ../rules/ground { Deposit, Place }
+import ../rules/helm { Helm }
+import ../rules/outposts { Outpost }
 
 with test_tabs
 
@@ -27,7 +29,7 @@ test "deposits are planted by themselves only if the switch is on" {
   set_time_limit(120s)
   (is_on, price) = each((false, "6 ore"), (true, "10 ore"))
   tab = open_game(from: Setup { deposits: [lode, spring] })
-  if is_on { tab.click("Plant on every lode and spring we cross") }
+  if is_on { tab.click(role(:switch)) }
   tab.click("Play")
   wait(12s)
   expect text_of(tab, "[aria-label='Plant mine'] .ore") == price
@@ -52,6 +54,28 @@ test "the switch buys a mine, and the pilot urges it, only if it yields more tha
   tab.click("Play")
   wait(1s)
   expect ore_and_price(tab) == after
+}
+
+test "the switch buys a mine that comes to pay because a harvest has lowered its price" {
+  var trail = far_mines(14)
+  trail.add(Outpost { kind: :seed_bed, latitude: 600, due: 5000, planted_at: 0, crop: 8 })
+  tab = open_game(from: Setup { deposits: [lode], trail })
+  tab.click(role(:switch))
+  tab.click("Play")
+  wait(700ms)
+  expect ore_and_price(tab) == "120 | 36 ore"
+  wait(800ms)
+  expect ore_and_price(tab) == "86 | 36 ore"
+}
+
+test "the switch buys a mine that comes to pay because the city has turned to richer ground" {
+  turning = Helm { latitude: 600, course: 570 }
+  tab = open_game(from: Setup { helm: turning, deposits: [lode], trail: far_mines(15) })
+  tab.click(role(:switch))
+  expect text_of(tab, ".pilot b") != "A lode, right under us"
+  tab.click("Play")
+  wait(1s)
+  expect ore_and_price(tab) == "84 | 38 ore"
 }
 
 test "the button and its key plant a mine that doesn't pay" {
