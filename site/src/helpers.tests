@@ -32,10 +32,14 @@ pub fn far_mines(count: Size) -> Trail {
 
 pub fn game_of(setup: Setup) -> Game { json.decode<Game>(json.encode(setup)) }
 
-// Few frames keep the tests quick. The game still plays every tick.
 pub fn open_game(from: Setup = Setup {}, browser: Str = "tab") -> BrowserTab {
+  open_save(json.encode(from), browser: browser)
+}
+
+// Few frames keep the tests quick. The game still plays every tick.
+pub fn open_save(saved: Str?, browser: Str = "tab") -> BrowserTab {
   tab = open_blank_tab(browser: browser)
-  tab.store(:local, "journey", json.encode(from))
+  tab.store(:local, "journey", saved)
   tab.visit("/")
   tab.set_frame_rate(5)
   tab

@@ -1,5 +1,6 @@
-import test_tabs { wait }
-import ../helpers { Setup, open_game, text_of }
+import json
+import test_tabs { BrowserTab, role, wait }
+import ../helpers { Setup, open_game, open_save, text_of }
 import ../rules/deck { Deck }
 import ../rules/helm { Helm }
 import ../rules/town { Town }
@@ -42,4 +43,52 @@ test "a city that halts for good is lost to the night, and sets no record" {
   expect text_of(tab, ".story :is(h2, small)") == "Night took the city."
   tab.click("Found another city")
   expect text_of(tab, "#people .amount, #lead") == "level with dusk | 20"
+}
+
+const second_circuit = Setup {
+  helm: Helm { tick: 2000, distance: 400_000, latitude: 600, course: 600 },
+  town: Town { people: 20, ore: 777, food: 90 },
+}
+
+fn cut_off() -> Text { json.encode(second_circuit).first_bytes(60) }
+
+fn with_town(town: Town) -> Text { json.encode(Setup { ..second_circuit, town }) }
+
+// The welcome says so, in a way that a screen reader announces, or else the page doesn't say it.
+fn tells_of_loss(tab: BrowserTab) -> Bool {
+  message = "Your saved city couldn't be read, so this is a new one."
+  is_shown = tab.screen().contains(message)
+  expect is_shown == (text_of(tab, ".story [role=alert]") == message)
+  is_shown
+}
+
+test "a save that can't be resumed is owned up to, until the city sets out" {
+  set_time_limit(120s)
+  tab = open_save(
+    each(
+      cut_off(),
+      with_town(Town { people: 21, ore: 777, food: 90 }),
+      with_town(Town { people: 20, ore: 2_000_000_000_000_000, food: 90 }),
+    )
+  )
+
+  expect text_of(tab, ".goals h2, #ore .amount") == "Circuit 1 | 120" and tells_of_loss(tab)
+  wait(3s)
+  expect tells_of_loss(tab)
+  tab.click("Set out")
+  expect not tells_of_loss(tab)
+  tab.click("New city")
+  tab.click("Abandon it")
+  expect tab.is_visible("Set out") and not tells_of_loss(tab)
+}
+
+test "nothing is said of a lost city on a first visit, on its reload, or for a sound save" {
+  tab = open_save(none)
+  expect tab.is_visible("Set out") and not tells_of_loss(tab)
+  wait(3s)
+  tab.reload()
+  expect tab.is_visible("Set out") and not tells_of_loss(tab)
+  resumed = open_game(from: second_circuit, browser: "another")
+  expect text_of(resumed, ".goals h2, #ore .amount") == "Circuit 2 | 777"
+  expect not tells_of_loss(resumed)
 }
