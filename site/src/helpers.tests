@@ -46,3 +46,17 @@ pub fn open_save(saved: Str?, browser: Str = "tab") -> BrowserTab {
 }
 
 pub fn text_of(tab: BrowserTab, selector: Str) -> Text { tab.texts(css(selector)).join(" | ") }
+
+pub fn with_each_number_as(saved: Str, number: Int) -> List<Text> {
+  var versions = List<Text>()
+  for start in 1..saved.size {
+    end = saved.bytes.skip(start, number_bytes)
+    if saved[start - 1] == ':' and end > start {
+      versions.push("{saved[..start]}{number}{saved[end..]}")
+    }
+  }
+
+  versions
+}
+
+const number_bytes = ascii_set("-0123456789")

@@ -1,3 +1,5 @@
+import ../helpers { with_each_number_as }
+
 // A new game on a planet with no deposits or wrecks.
 fn bare() -> Game { Game { ..Game(1), trail: Trail(), deposits: [] } }
 
@@ -191,17 +193,3 @@ test "whichever number in a save is made huge, a game that loads can be played" 
 }
 
 fn load(saved: Str) -> Game? { resumable(json.try_decode<Game>(saved)) }
-
-fn with_each_number_as(saved: Str, number: Int) -> List<Text> {
-  var versions = List<Text>()
-  for start in 1..saved.size {
-    end = saved.bytes.skip(start, number_bytes)
-    if saved[start - 1] == ':' and end > start {
-      versions.push("{saved[..start]}{number}{saved[end..]}")
-    }
-  }
-
-  versions
-}
-
-const number_bytes = ascii_set("-0123456789")

@@ -1,7 +1,8 @@
 import json
-import test_tabs { BrowserTab, role, wait }
-import ../helpers { Setup, open_game, open_save, text_of }
+import test_tabs { BrowserTab, open_tab, role, wait }
+import ../helpers { Setup, far_mines, open_game, open_save, text_of, with_each_number_as }
 import ../rules/deck { Deck }
+import ../rules/ground { Deposit, Place }
 import ../rules/helm { Helm }
 import ../rules/town { Town }
 
@@ -91,4 +92,60 @@ test "nothing is said of a lost city on a first visit, on its reload, or for a s
   resumed = open_game(from: second_circuit, browser: "another")
   expect text_of(resumed, ".goals h2, #ore .amount") == "Circuit 2 | 777"
   expect not tells_of_loss(resumed)
+}
+
+fn damaged_saves() -> List<Text> {
+  saved = json.encode(Setup {
+    ..second_circuit,
+    helm: Helm { tick: 5, distance: 1000, latitude: 650, course: 650 },
+    trail: far_mines(1),
+    deposits: [Deposit { favors: :mine, place: Place { longitude: 0, latitude: 0 } }],
+  })
+
+  var saves: List<Text> = ["", "null", "\{}", "[]", "not a city", saved + saved]
+  saves += [saved.replace("keep_pace", "astern"), saved.replace("town", "village")]
+  saves + with_each_number_as(saved, Int.max_value())
+}
+
+test "however a save is damaged, the player is told just when the city is a new one" {
+  set_time_limit(120s)
+  tab = open_save(each(damaged_saves()))
+  expect tells_of_loss(tab) == (text_of(tab, "#latitude, #ore .amount") == "60°N | 120")
+}
+
+type Step = give_order | think_again | set_out | set_out_by_key | found_another
+
+fn take_step(tab: BrowserTab, step: Step) {
+  match step {
+    :give_order => tab.click("Build engine")
+    :think_again => for button in ["New city", "Cancel"] { tab.click(button) }
+    :set_out => tab.click("Play")
+    :set_out_by_key => tab.press("p")
+    :found_another => for button in ["New city", "Abandon it"] { tab.click(button) }
+  }
+}
+
+test "in two tabs that opened on one damaged save, the message goes at the same steps" {
+  set_time_limit(120s)
+  tabs = [open_save(cut_off()), open_tab("/")]
+  tabs[1].set_frame_rate(5)
+
+  // Each has started a city of its own. The first saves its one, and the second takes that up.
+  wait(1200ms)
+  expect tabs.all(tells_of_loss)
+  step = each(Step.all)
+  take_step(tabs[each(0, 1)], step)
+  wait(1200ms)
+  expect tabs.count(tells_of_loss) == (if step is :give_order | :think_again { 2 } else { 0 })
+}
+
+test "a damaged save takes neither the quickest win nor the switch's setting with it" {
+  tab = open_game()
+  tab.click(role(:switch))
+  tab.store(:local, "quickest-win", "9000")
+  tab.store(:local, "journey", cut_off(), is_heard: false)
+  tab.reload()
+  wait(1200ms)
+  expect tells_of_loss(tab)
+  expect tab.is_checked(role(:switch)) and tab.stored(:local, "quickest-win") == "9000"
 }
