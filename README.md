@@ -25,7 +25,9 @@ It's written in Stet, whose pages are experimental. It has been tried only in Ch
 - **Pause** (P) to think, since orders still work. "How to play" has the rest.
 
 The game is saved in the browser after each order, and every second. Tabs share one game, and an
-order in one pauses the others.
+order in one pauses the others. If the page opens on a save that it can't resume, it starts a new
+city, and the welcome says so until that city sets out or you found another, in any tab. A reload
+may drop the message. Your quickest win and the switch's setting are kept.
 
 ## The rules that it keeps
 
@@ -79,7 +81,7 @@ only its clock plants, and never a mine that yields no more than it costs.
   other, which loses up to a second of travel. A tab that was frozen catches up when it next tries to
   save, and drops the order that it was just given.
 - A save is checked as it's loaded. One with too few beds, an outpost behind the city or a number
-  beyond 10¹⁵, say, gives way to a new game. Overflow is checked at run time, and no claim covers a
+  beyond 10¹⁵, say, gives way to a new game. Telling the player is only tested. Overflow is checked at run time, and no claim covers a
   call that panics.
 - The page's claims assume that Stet's experimental runtime behaves as it's described.
 
@@ -102,7 +104,6 @@ These are questions for the owner:
 
 - Should a deposit take just one outpost at a time? Two can fit on its opposite edges, and the
   planting switch then buys both.
-- Should the player be told when a damaged save gives way to a new game? Nothing is said.
 - Should a save outlast a browser that's killed? That can lose the last minute, and preventing it
   means moving saves to another storage area.
 

@@ -19,6 +19,15 @@ pub var is_paused = true
 pub var is_hurrying = false
 var recent_harvests: List<Harvest> = []
 
+// This is true from opening on a save that can't be resumed, until the city sets out or the player
+// founds another, in any tab.
+pub var has_lost_city =
+  (@saved.is_unreadable or @saved.found is not none) and resumable(@saved.value) is none
+
+// Tabs that open on one damaged save each start a city, and all take up the first to be saved.
+// After that, the planet changes only if the player founds another.
+var has_shared_city = false
+
 live planting_choice = storage.slot("plants-on-deposits", false)
 pub live plants_on_deposits = @planting_choice.value
 
@@ -105,7 +114,11 @@ fn follow_other_tab() {
   build.stop()
   scrap.stop()
   start_over.stop()
-  if resumable(@saved.value) is some(game) { take_up(game) }
+  game = resumable(@saved.value) else return
+  is_refounded = @has_shared_city and game.deposits != @current.deposits
+  if is_refounded or game.helm.tick > 0 { @has_lost_city = false }
+  @has_shared_city = true
+  take_up(game)
 }
 
 // A slot holds a value even if it failed to save it, and doesn't try again by itself.
@@ -126,8 +139,10 @@ fn save_journey() {
     if newest != seen { fail Outdated {} }
     newest = copy playing
   }) catch _ {
-    follow_other_tab()
+    return follow_other_tab()
   }
+
+  if not @saved.has_failed { @has_shared_city = true }
 }
 
 // This saves what the clock does. An order is saved at once, or a tab that's playing would undo it.
@@ -154,13 +169,17 @@ pub action start_over() {
 }
 
 fn found_city() {
+  @has_lost_city = false
   take_up(new_game())
   save()
 }
 
 pub fn pause() { @is_paused = true }
 
-pub fn toggle_pause() { @is_paused = not @is_paused }
+pub fn toggle_pause() {
+  @is_paused = not @is_paused
+  @has_lost_city = false
+}
 
 pub fn toggle_hurry() { @is_hurrying = not @is_hurrying }
 

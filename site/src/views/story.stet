@@ -7,11 +7,24 @@ import ../words
 pub view Welcome() {
   <section class="panel story">
     <h2>"Day burns. Night freezes. Keep rolling."</h2>
+    if session.has_lost_city {
+      <p id="lost-city" class="alarm" role="alert">
+        "Your saved city couldn't be read, so this is a new one."
+      </p>
+    }
     <p>
       "Press the globe to steer. The equator is rich, but dusk races there, and every building "
       "weighs you down. What you plant is yours when you come round again."
     </p>
-    <button class="primary" on.click={session.toggle_pause()}>"Set out"</button>
+    // Some screen readers skip an alert that's there as the page loads, so the focus gives it too.
+    <button
+      class="primary"
+      autofocus={session.has_lost_city}
+      aria-describedby={if session.has_lost_city { "lost-city" } else { none }}
+      on.click={session.toggle_pause()}
+    >
+      "Set out"
+    </button>
   </section>
 }
 

@@ -74,6 +74,8 @@ test "a save that can't be resumed is owned up to, until the city sets out" {
   )
 
   expect text_of(tab, ".goals h2, #ore .amount") == "Circuit 1 | 120" and tells_of_loss(tab)
+  expect tab.is_focused("Set out")
+  expect tab.attribute("Set out", "aria-describedby") == tab.attribute(role(:alert), "id")
   wait(3s)
   expect tells_of_loss(tab)
   tab.click("Set out")
