@@ -165,7 +165,7 @@ test "storage that was full for a while ends up with all that it would have had"
   tabs = ["roomy", "cramped"].map(browser => open_game(from: about_to_win, browser: browser))
   tabs[1].set_storage_full(true)
   for tab in tabs {
-    tab.click("Plant on every spring we cross, and every lode that pays")
+    tab.click("Plant on every spring, and lodes that pay")
     tab.click("Play")
   }
 

@@ -15,7 +15,7 @@ pub view Planting() {
         checked={session.plants_on_deposits}
         on.change={session.set_planting_on_deposits(checked)}
       />
-      "Plant on every spring we cross, and every lode that pays"
+      "Plant on every spring, and lodes that pay"
     </label>
   </section>
 }
