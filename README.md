@@ -86,9 +86,12 @@ only its clock plants, and never a mine that yields no more than it costs.
 - The page's claims assume that Stet's experimental runtime behaves as it's described.
 
 Everything else is at most tested: what a question says, that the clock and the keys wait for its
-answer, that one yes builds or scraps only one thing, how fast the clock runs, the figures and
-pictures that the page shows, the controls, the pilot's advice, and that a plain strategy wins on
-four sample planets. No test listens to the sound.
+answer, how fast the clock runs, the figures and pictures that the page shows, the controls, the
+pilot's advice, and that a plain strategy wins on four sample planets. No test listens to the sound.
+
+That one press, or one yes, builds or scraps just one building is only tested too, since the prover
+can't count a page's calls. The test tries each building, with and without a question, in a city
+that could take or spare a second.
 
 ## Where the brief was silent
 

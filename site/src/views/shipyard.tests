@@ -1,5 +1,6 @@
-import test_tabs { css, wait }
+import test_tabs { BrowserTab, css, wait }
 import ../helpers { Setup, open_game, text_of }
+import ../rules/deck { Deck }
 import ../rules/helm { Helm }
 import ../rules/town { Town }
 
@@ -69,14 +70,14 @@ test "the gauge shows dusk's speed where the city is, and alarms only if that's 
     each((600, "20.0 km/h | 20.0 km/h", 0), (-590, "20.0 km/h | 20.5 km/h", 1))
   tab = open_game(from: Setup {
     helm: Helm { latitude, course: 750 },
-    deck: deck.Deck { engines: 2, homes: 2, workshops: 2 },
+    deck: Deck { engines: 2, homes: 2, workshops: 2 },
   })
 
   expect text_of(tab, "#speeds b") == speeds and tab.count(css("#speeds.alarm")) == alarms
 }
 
 test "the beacon and its charge are scrapped only after asking" {
-  carried = deck.Deck { engines: 9, homes: 2, workshops: 0, beacons: 1 }
+  carried = Deck { engines: 9, homes: 2, workshops: 0, beacons: 1 }
   tab = open_game(from: Setup { deck: carried, charge: 900 })
   tab.click("Scrap beacon")
   tab.click("Cancel")
@@ -101,7 +102,7 @@ test "the pilot warns of each kind of weight in the south too, and overruling pa
     each(("home", "27.6", 940), ("workshop", "26.8", 970), ("beacon", "17.6", 400))
   tab = open_game(from: Setup {
     helm: Helm { latitude: -450, course: -450 },
-    deck: deck.Deck { engines: 5, homes: 8, workshops: 0 },
+    deck: Deck { engines: 5, homes: 8, workshops: 0 },
     town: Town { people: 80, ore: 1000, food: 500 },
   })
 
@@ -120,4 +121,70 @@ test "the keyboard can find out why a home can't be scrapped" {
   expect text_of(tab, "[role=tooltip]") == "People live there"
   tab.press("enter")
   expect text_of(tab, "#ore .amount, #people small") == "120 | 20 beds"
+}
+
+// The engines, homes, workshops and beacons.
+fn counts(tab: BrowserTab) -> Text { tab.texts(css(".listing b small")).join(" ") }
+
+test "one press, or one yes, scraps one engine of three" {
+  (latitude, is_warned, dusk) = each((600, false, "20.0"), (450, true, "28.2"))
+  tab = open_game(from: Setup {
+    helm: Helm { latitude, course: latitude },
+    deck: Deck { engines: 3, homes: 2, workshops: 1 },
+  })
+
+  tab.click("Scrap engine")
+  expect tab.is_visible(css("dialog")) == is_warned
+  if is_warned { tab.click("Scrap anyway") }
+  expect counts(tab) == "×2 ×2 ×1 ×0"
+  expect text_of(tab, "#ore .amount, #speeds b") == "140 | 23.2 km/h | {dusk} km/h"
+}
+
+test "one press scraps one home, or one workshop, though another could go" {
+  (name, left, figures) = each(
+    ("home", "×4 ×3 ×2 ×0", "137 | 28.2 km/h | 20.0 km/h"),
+    ("workshop", "×4 ×4 ×1 ×0", "145 | 29.3 km/h | 20.0 km/h"),
+  )
+  tab = open_game(from: Setup { deck: Deck { engines: 4, homes: 4, workshops: 2 } })
+  tab.click("Scrap {name}")
+  expect counts(tab) == left and text_of(tab, "#ore .amount, #speeds b") == figures
+}
+
+// A second building is always to be had here, or spared, so a slip that took two isn't refused.
+test "whatever is built or scrapped, with or without a question, the deck changes by just that one" {
+  set_time_limit(120s)
+
+  // At the equator the pilot warns of all that he can. At 80°N, only scrapping the beacon asks.
+  (latitude, questions) = each((0, 10), (800, 2))
+  tab = open_game(from: Setup {
+    helm: Helm { latitude, course: latitude },
+    deck: Deck { engines: 6, homes: 10, workshops: 2 },
+    town: Town { people: 80, ore: 9000, food: 90 },
+  })
+
+  var asked = 0
+  for (building, key, with_one_more) in [
+    ("engine", "e", "×7 ×10 ×2 ×0"),
+    ("home", "h", "×6 ×11 ×2 ×0"),
+    ("workshop", "w", "×6 ×10 ×3 ×0"),
+    ("beacon", "b", "×6 ×10 ×2 ×1"),
+  ] {
+    for is_by_key in [false, true] {
+      if is_by_key { tab.press(key) } else { tab.click("Build {building}") }
+      if says_yes(tab) { asked += 1 }
+      expect counts(tab) == with_one_more
+      tab.click("Scrap {building}")
+      if says_yes(tab) { asked += 1 }
+      expect counts(tab) == "×6 ×10 ×2 ×0"
+    }
+  }
+
+  expect asked == questions
+}
+
+// Returns whether there was a question to say yes to.
+fn says_yes(tab: BrowserTab) -> Bool {
+  yes = ["Build anyway", "Scrap anyway", "Scrap it"].first_where(it => tab.is_visible(it))
+  tab.click(yes else return false)
+  true
 }
