@@ -17,17 +17,22 @@ It's written in Stet, whose pages are experimental. It has been tried only in Ch
 - **Steer** by pressing the globe, or with ↑ and ↓. Between the dashed red lines, dusk is faster
   than you.
 - **Plant** mines (M) on gold lodes and seed beds (S) on blue springs, where they yield triple. Pass
-  within 5° of one, or of a wreck, to collect it. The planting switch does it for you, on every
-  spring, and on a lode as soon as the mine would yield more ore than it costs. The pilot points out
-  the same ones. By hand, you can plant a mine that doesn't pay.
+  within 5° of one, or of a wreck, to collect it. The switch plants for you, on every spring, and on
+  a lode as soon as the mine would yield more ore than it costs. The pilot points out the same ones.
+  By hand, you can plant a mine that doesn't pay.
 - **Build** engines (E), homes (H), workshops (W), and at last the beacon (B).
 - **Gain a lead** at full ahead, and spend it on a dive to richer ground, or on a halt to dig.
 - **Pause** (P) to think, since orders still work. "How to play" has the rest.
 
 The game is saved in the browser after each order, and every second. Tabs share one game, and an
-order in one pauses the others. If the page opens on a save that it can't resume, it starts a new
-city, and the welcome says so until that city sets out or you found another, in any tab. A reload
-may drop the message. Your quickest win and the switch's setting are kept.
+order in one pauses the others. Of two windows whose clocks both run, the first to save pauses the
+other, which loses up to a second of travel. Saves are in the browser's local storage, so a browser
+that's killed may lose the last minute.
+
+If the page opens on a save that it can't resume, it starts a new city, and the welcome says so until
+that city sets out or you found another. Doing either in another tab counts too, once the new city
+has been saved, which takes a second. A reload may drop the message. Your quickest win and the
+switch's setting are kept.
 
 ## The rules that it keeps
 
@@ -48,8 +53,8 @@ These are proved of the tick and the orders that the page calls, in site/src/rul
   when the game is over, ore is short, or another is too near.
 - **The planting switch never buys a mine at a loss,** or at a tie. Its step buys a mine on a lode
   just when it may be planted and its ripe yield is more than its price, and a seed bed on a spring
-  whenever it may be planted. That the page takes this step in every tick, and only while the switch
-  is on, is only tested.
+  whenever it may be planted. That the switch does nothing but take this step, in every tick while
+  it's on, is only tested.
 - **What's left behind waits a full circuit.** The city never turns back. A new outpost is a whole
   circuit away. Missing one puts it off by another, and it keeps its place and its goods.
 - **The pilot warns first.** An ordinary purchase that slows the city goes through only if the city
@@ -67,7 +72,7 @@ These are proved of the tick and the orders that the page calls, in site/src/rul
 Of the page itself, site/src/app.stet proves that it builds despite a warning only once the player
 has said yes to that warning. Nor does it scrap the beacon without a yes, or an engine that the pilot
 says is needed. Nor does it found a new city in place of a living one. Apart from the Plant order,
-only its clock plants, and never a mine that yields no more than it costs.
+only its clock plants, and session.stet proves that each mine it buys yields more than it costs.
 
 ### Where the proofs stop
 
@@ -77,12 +82,12 @@ only its clock plants, and never a mine that yields no more than it costs.
   decides whether an outpost is crowded, or on a deposit. On the sphere, the 12° between outposts
   can be from 10° to 14° near a pole.
 - They cover one game, and not the page's swapping it for another. So saving, reloading and sharing
-  between tabs are only tested. Of two tabs whose clocks are running, the first to save pauses the
-  other, which loses up to a second of travel. A tab that was frozen catches up when it next tries to
-  save, and drops the order that it was just given.
+  between tabs are only tested. A tab that was frozen catches up when it next tries to save, and
+  drops the order that it was just given.
 - A save is checked as it's loaded. One with too few beds, an outpost behind the city or a number
-  beyond 10¹⁵, say, gives way to a new game. Telling the player is only tested. Overflow is checked at run time, and no claim covers a
-  call that panics.
+  beyond 10¹⁵, say, gives way to a new game. Telling the player is only tested, and hasn't been
+  tried with a real screen reader.
+- Overflow is checked at run time, and no claim covers a call that panics.
 - The page's claims assume that Stet's experimental runtime behaves as it's described.
 
 Everything else is at most tested: what a question says, that the clock and the keys wait for its
@@ -102,13 +107,8 @@ that could take or spare a second.
 - The player may overrule the pilot.
 - Steering north or south costs no speed.
 - For a halted city, "on course" means that it would collect the outpost if it kept pace from here.
-
-These are questions for the owner:
-
-- Should a deposit take just one outpost at a time? Two can fit on its opposite edges, and the
-  planting switch then buys both.
-- Should a save outlast a browser that's killed? That can lose the last minute, and preventing it
-  means moving saves to another storage area.
+- The spacing between outposts is the only limit on a deposit, so two may stand on its opposite
+  edges, and the planting switch may buy both.
 
 ## The code
 
