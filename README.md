@@ -16,6 +16,7 @@ It's written in Stet, whose pages are experimental. It has been tried only in Ch
 
 - **Steer** by pressing the globe, or with ↑ and ↓. Between the dashed red lines, dusk is faster
   than you.
+- **Follow the trail** (T), and the pilot steers from stop to stop. Tick "Stop here" to choose them.
 - **Plant** mines (M) on gold lodes and seed beds (S) on blue springs, where they yield triple. Pass
   within 5° of one, or of a wreck, to collect it. The switch plants for you, on every spring, and on
   a lode as soon as the mine would yield more ore than it costs. The pilot points out the same ones.
@@ -32,7 +33,28 @@ that's killed may lose the last minute.
 If the page opens on a save that it can't resume, it starts a new city, and the welcome says so until
 that city sets out or you found another. Doing either in another tab counts too, once the new city
 has been saved, which takes a second. A reload may drop the message. Your quickest win and the
-switch's setting are kept.
+planting switch's setting are kept.
+
+## Following the trail
+
+Mines and seed beds start as stops, and wrecks don't. A missed stop stays one, and anything within 5°
+is collected, stop or not. The switch starts off, and steering by hand turns it off. Switching it off
+leaves the course alone. The switch and the stops are saved with the city, and an older save opens
+with the switch off and the starting stops. While it's on:
+
+- The allowed latitudes run from 80° to the red line on the city's side of the equator, or all the
+  way if there are no red lines. A stop's aim is the allowed latitude nearest to it.
+- The course is the aim of the nearest stop that the city would collect by turning for it now, and
+  the northern wins a tie. With no such stop, it's the allowed latitude nearest to the city.
+- The pilot chooses again after every order and planting, and on drawing level with an outpost or a
+  wreck. He never touches the throttle.
+- A stop that won't be collected is "too slow there" if its aim is over 5° from it, and otherwise
+  "too sharp a turn".
+- He warns before a purchase, or scrapping an engine, that would make stops newly "too slow there".
+
+Switch on or off, "✓ on course", the tracks and the countdowns follow what the city will really do.
+The pilot counts down the last 60 seconds of food, allowing for births and harvests. A halted city's
+rows, choice of stop and food are judged as if it kept pace.
 
 ## The rules that it keeps
 
@@ -106,7 +128,6 @@ that could take or spare a second.
   Scrapping one does, if the city would then be too slow.
 - The player may overrule the pilot.
 - Steering north or south costs no speed.
-- For a halted city, "on course" means that it would collect the outpost if it kept pace from here.
 - The spacing between outposts is the only limit on a deposit, so two may stand on its opposite
   edges, and the planting switch may buy both.
 
