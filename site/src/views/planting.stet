@@ -26,7 +26,7 @@ view PlantButton(kind: Kind, icon: icons.Drawing, deposit: Str, shortcut: Str) {
 
   <button
     class="offer"
-    class.favored={@is_favored and @refusal is none}
+    class.favored={session.current.is_worth_planting(kind) and @refusal is none}
     aria-label="Plant {words.outpost(kind).lower_ascii()}"
     disabled={@refusal is not none}
     on.click={session.plant(kind)}

@@ -1,4 +1,4 @@
-import test_tabs { BrowserTab, role, wait }
+import test_tabs { BrowserTab, css, role, wait }
 import ../helpers { Setup, far_mines, open_game, text_of }
 import ../rules/ground { Deposit, Place }
 import ../rules/helm { Helm }
@@ -94,4 +94,12 @@ test "a seed bed on a spring is urged and bought, though it costs more than it y
   tab.click("Play")
   wait(1s)
   expect ore_and_price(tab) == "82 | 40 ore"
+}
+
+test "a button glows on a spring, but on a lode only if the mine would pay" {
+  (standing, glowing) = each((14, "Mine M | Seed bed S"), (15, "Seed bed S"), (16, "Seed bed S"))
+  deposits = [lode, Deposit { ..spring, place: lode.place }]
+  tab = open_game(from: Setup { deposits, trail: far_mines(standing) })
+  expect text_of(tab, ".favored b") == glowing
+  expect tab.count(css(".planting .offer:enabled")) == 2
 }
