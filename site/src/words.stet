@@ -45,6 +45,15 @@ pub fn remedy(top_speed: Int) -> Text {
   "To keep up, we need more engines or a latitude of {safe / 10}° or higher."
 }
 
+// The caption of the red line that lies at `line`.
+pub fn too_slow(top_speed: Int, line: Int) -> Text {
+  if planet.lowest_safe_latitude(top_speed) is none { return "too slow everywhere" }
+  "too slow {if line > 0 { "south" } else { "north" }} of {latitude(line)}"
+}
+
 expect speed(205) == "20.5 km/h"
 expect latitude(596) == "60°N" and latitude(-4) == "0°" and latitude(-123) == "12°S"
 expect lead(20_001) == "21° ahead of dusk" and lead(-3000) == "3° behind dusk"
+expect too_slow(232, 550) == "too slow south of 55°N"
+expect too_slow(232, -550) == "too slow north of 55°S"
+expect too_slow(70, 800) == "too slow south of 80°N" and too_slow(69, 800) == "too slow everywhere"

@@ -39,7 +39,7 @@ fn draw_twilight(pen: Pen, camera: Camera, scene: Scene) {
 
 // Between these two lines, dusk is faster than the city.
 fn draw_speed_limit(pen: Pen, camera: Camera, scene: Scene) {
-  limit = planet.lowest_safe_latitude(scene.game.deck.top_speed()) else planet.max_latitude
+  limit = planet.red_line(scene.game.deck.top_speed())
   if limit == 0 { return }
   pen.set_line_dash([7, 6])
   draw_belt(pen, camera, scene, degrees_north(limit), "#ff5d73")
@@ -52,13 +52,12 @@ pub fn draw_captions(pen: Pen, camera: Camera, scene: Scene) {
     caption(pen, camera.spot(scene.longitude - 25.0, 0.0), "THE TROPICS", "#b4fff0")
   }
 
-  safe = planet.lowest_safe_latitude(scene.game.deck.top_speed())
-  limit = safe else planet.max_latitude
+  speed = scene.game.deck.top_speed()
+  limit = planet.red_line(speed)
   if limit == 0 { return }
   nearer = if scene.latitude < 0.0 { -limit } else { limit }
   spot = camera.spot(scene.longitude - 38.0, degrees_north(nearer))
-  extent = if safe is none { "everywhere" } else { "past {words.latitude(nearer)}" }
-  caption(pen, Spot { ..spot, y: spot.y + 16.0 }, "too slow {extent}", "#ffa3af")
+  caption(pen, Spot { ..spot, y: spot.y + 16.0 }, words.too_slow(speed, nearer), "#ffa3af")
 }
 
 fn draw_belt(pen: Pen, camera: Camera, scene: Scene, latitude: F64, color: Str) {
