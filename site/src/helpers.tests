@@ -4,7 +4,8 @@ import ./rules/deck { Deck }
 import ./rules/game { Game }
 import ./rules/ground { Deposit }
 import ./rules/helm { Helm }
-import ./rules/outposts { Outpost, Trail }
+import ./rules/outposts { Kind, Outpost, Trail }
+import ./rules/planet { Latitude }
 import ./rules/town { Town }
 
 // A saved game for a test to start from. By default it's a new city on a bare planet.
@@ -21,6 +22,19 @@ pub fn trail_of(outposts: [Outpost]) -> Trail {
   var trail = Trail()
   for outpost in outposts { trail.add(outpost) }
   trail
+}
+
+// It's full, and this many degrees north of the equator and ahead of a city from `second_lap`.
+pub fn standing(kind: Kind, north: Int, ahead: Int) -> Outpost {
+  Outpost { kind, latitude: 10 * north, due: 360_000 + 1000 * ahead, planted_at: 0, crop: 30 }
+}
+
+// The city starts its second circuit, level with dusk.
+pub fn second_lap(outposts: [Outpost], latitude: Latitude = 600) -> Setup {
+  Setup {
+    helm: Helm { tick: 1800, distance: 360_000, latitude, course: latitude },
+    trail: trail_of(outposts),
+  }
 }
 
 // Each of these makes the next outpost dearer. They're at 30°S, out of a northern city's way.
@@ -46,6 +60,9 @@ pub fn open_save(saved: Str?, browser: Str = "tab") -> BrowserTab {
 }
 
 pub fn text_of(tab: BrowserTab, selector: Str) -> Text { tab.texts(css(selector)).join(" | ") }
+
+// The "Stop here" of a row in the circuit ahead, counting from 1.
+pub fn stop_here(row: Int) -> Text { css(".ahead li:nth-child({row}) input") }
 
 pub fn with_each_number_as(saved: Str, number: Int) -> List<Text> {
   var versions = List<Text>()

@@ -6,7 +6,7 @@ import ./rules/deck { Building }
 import ./rules/game { Game, resumable }
 import ./rules/helm { Throttle }
 import ./rules/lookout
-import ./rules/outposts { Kind }
+import ./rules/outposts { Kind, Outpost }
 import ./rules/planet
 import ./rules/warning { Warning }
 import ./sound
@@ -191,6 +191,11 @@ pub fn set_throttle(throttle: Throttle) {
 // A course into the polar ice stops at its edge.
 pub fn steer_to(degrees: Int) {
   @current.steer((degrees * 10).clamp(-planet.max_latitude, planet.max_latitude))
+  save()
+}
+
+pub fn set_stop(outpost: Outpost, is_stop: Bool) {
+  @current.set_stop(outpost, is_stop)
   save()
 }
 

@@ -54,7 +54,7 @@ pub type Game {
   claim every pub method except [advance] { is_unmoved(old @helm, @helm) }
   claim every pub method except [advance] { @town == Town { ..old @town, ore: @town.ore } }
   claim every pub method except [advance, scrap] { @charge == old @charge }
-  claim every pub method except [advance, plant, plant_if_worthwhile] {
+  claim every pub method except [advance, plant, plant_if_worthwhile, set_stop] {
     @trail.standing == old @trail.standing
   }
   claim every pub method except [advance, scrap] { @town.ore <= old @town.ore }
@@ -135,6 +135,13 @@ pub fn Game.set_throttle(edit self, throttle: Throttle) {
   claim identical(self, Game { ..old self, helm: Helm { ..old @helm, throttle } })
 
   @helm.throttle = throttle
+}
+
+pub fn Game.set_stop(edit self, outpost: Outpost, is_stop: Bool) {
+  claim outposts.has_marked(old @trail.standing, @trail.standing, outpost, is_stop)
+  claim @town == old @town and @helm == old @helm
+
+  @trail.set_stop(outpost, is_stop)
 }
 
 // Plays one tick, and returns the outposts that were collected in it.
@@ -351,6 +358,7 @@ spec fn is_planted_by(game: Game, kind: Kind, outpost: Outpost) -> Bool {
     and outpost.due == game.helm.distance + 360_000
     and outpost.planted_at == game.helm.tick
     and outpost.crop == promised_crop(game, kind)
+    and outpost.is_stop()
 }
 
 // On the richest ground, a seed bed yields 32 and a mine 48, or triple on the right kind of

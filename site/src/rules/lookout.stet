@@ -34,15 +34,13 @@ pub fn will_reach_twilight(game: Game) -> Bool {
   false
 }
 
-// The outposts that the city will draw level with first.
-pub fn sightings(game: Game, most: Size) -> List<Sighting> {
+// Every outpost and wreck, nearest first.
+pub fn sightings(game: Game) -> List<Sighting> {
   // The city turns by a tenth of a degree in each tick, but only once it's rolling.
   var rolling = game.helm
   if rolling.throttle == :halt { rolling.throttle = :keep_pace }
   turn = rolling.forecast(game.deck.top_speed(), (game.helm.course - game.helm.latitude).abs())
-  var nearest = game.trail.standing.sorted_by(it => it.due)
-  nearest.truncate(most)
-  nearest.map(outpost => {
+  game.trail.standing.sorted_by(it => it.due).map(outpost => {
     latitude = turn.first_where(it => it.distance >= outpost.due)?.latitude else game.helm.course
     Sighting {
       outpost,

@@ -5,7 +5,7 @@ import ./planet { Latitude }
 test "the first wreck is called on course just when the city goes on to collect it" {
   var city = Game(1)
   city.steer(10 * each(40..=70))
-  expected = sightings(city, 1)[0].is_on_course
+  expected = sightings(city)[0].is_on_course
   var collected = 0
   for _ in 0..375 { collected += city.advance().size }
   expect (collected == 1) == expected
@@ -22,12 +22,12 @@ test "a wreck isn't on course if the turn toward it would take too long" {
   var city = Game(each(1..=20))
 
   // This one is 95 degrees ahead, and a city that keeps pace can turn by only half of that.
-  wreck = sightings(city, 2)[1].outpost
+  wreck = sightings(city)[1].outpost
   for _ in 0..2 { city.build(:engine) }
   city.scrap(:workshop)
   city.steer(wreck.latitude)
-  if wreck.latitude < 50 { expect not sightings(city, 2)[1].is_on_course }
-  if wreck.latitude >= 100 { expect sightings(city, 2)[1].is_on_course }
+  if wreck.latitude < 50 { expect not sightings(city)[1].is_on_course }
+  if wreck.latitude >= 100 { expect sightings(city)[1].is_on_course }
 }
 
 // A new city lives to cover this much, wherever it is.
@@ -48,7 +48,7 @@ test "at any throttle, just those outposts are on course that the city goes on t
   })
 
   var city = game_of(Setup { helm: Helm { latitude, course, throttle }, trail: trail_of(wrecks) })
-  promised = sightings(city, wrecks.size).filter(it => it.is_on_course)
+  promised = sightings(city).filter(it => it.is_on_course)
   if throttle == :halt { city.set_throttle(:keep_pace) }
   var collected = List<Outpost>()
   while city.helm.distance < due and not city.is_over() { collected.append(city.advance()) }

@@ -13,9 +13,19 @@ pub const ticks_to_ripen = 1500
 pub type Kind = seed_bed | mine | wreck
 
 // `crop` is what the outpost holds once it's ripe. `due` is the distance that the city will have
-// covered when it next draws level, so it gives the longitude too.
-pub data Outpost is Json { kind: Kind, latitude: Latitude, due: Int, planted_at: Int, crop: Int }
-  where 0 <= crop <= 1000 and planted_at >= 0
+// covered when it next draws level, so it gives the longitude too. `stop_choice` is none until the
+// player has said whether to stop there.
+pub data Outpost is Json {
+  kind: Kind,
+  latitude: Latitude,
+  due: Int,
+  planted_at: Int,
+  crop: Int,
+  stop_choice: Bool? = none,
+} where 0 <= crop <= 1000 and planted_at >= 0
+
+// Every mine and seed bed starts as a stop, and no wreck does.
+pub fn Outpost.is_stop(self) -> Bool { @stop_choice else (@kind != :wreck) }
 
 pub fn Outpost.stored(self, tick: Int) -> Int {
   claim result == goods_in(self, tick)
@@ -57,6 +67,26 @@ pub fn Trail.add(edit self, outpost: Outpost) {
 
   @standing.push(outpost)
   @sown += outpost.crop
+}
+
+pub fn Trail.set_stop(edit self, outpost: Outpost, is_stop: Bool) {
+  claim has_marked(old @standing, @standing, outpost, is_stop)
+
+  at = @standing.find(outpost) else return
+  @standing[at].stop_choice = is_stop
+}
+
+// Only that outpost has changed, and only in whether it's a stop.
+pub spec fn has_marked(
+  before: [Outpost],
+  after: [Outpost],
+  outpost: Outpost,
+  is_stop: Bool,
+) -> Bool {
+  after.size == before.size and every index in 0..before.size {
+    marked = Outpost { ..before[index], stop_choice: is_stop }
+    after[index] == (if before.find(outpost) == index { marked } else { before[index] })
+  }
 }
 
 // Takes up and returns the outposts that a city at this place has reached. Any that it has drawn

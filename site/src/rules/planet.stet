@@ -68,6 +68,6 @@ pub fn lowest_safe_latitude(speed: Int) -> Latitude? {
   none
 }
 
-// How far the dashed red lines are from the equator. It's 0 for a city that needs none, and the edge
-// of the ice for one that's too slow everywhere.
+// How far the dashed red lines are from the equator. It's 0 for a city that needs none, and the
+// edge of the ice for one that's too slow everywhere.
 pub fn red_line(speed: Int) -> Latitude { lowest_safe_latitude(speed) else max_latitude }

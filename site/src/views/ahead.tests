@@ -1,5 +1,7 @@
-import test_tabs { TestColor, css, wait }
-import ../helpers { Setup, open_game, text_of, trail_of }
+import test_tabs { BrowserTab, TestColor, css, wait }
+import ../helpers {
+  Setup, open_game, open_save, second_lap, standing, stop_here, text_of, trail_of,
+}
 import ../rules/helm { Helm }
 import ../rules/outposts { Outpost }
 
@@ -27,7 +29,7 @@ test "outposts are listed nearest first, and mapped where they lie" {
 
 test "pressing an outpost steers for it, and it gives what it has stored by then" {
   tab = open_game(from: with_two_outposts())
-  tab.click(css(".sighting:first-of-type"))
+  tab.click(css("li:first-child .sighting"))
   expect tab.value("Course") == "70"
   tab.click("Play")
   wait(5s)
@@ -53,4 +55,60 @@ test "halting doesn't put an outpost on course that there's no room to turn for"
   tab.click(css(".sighting"))
   tab.click("Halt and dig")
   expect text_of(tab, ".sighting small") == "75°N, 5° ahead | off course"
+}
+
+fn ticks(tab: BrowserTab) -> List<Bool> {
+  List.filled_by(tab.count(css(".ahead li")), index => tab.is_checked(stop_here(index + 1)))
+}
+
+test "mines and seed beds start as stops, wrecks don't, and a reload keeps the player's choices" {
+  tab = open_game(from: second_lap([standing(:seed_bed, 58, 100), standing(:wreck, 78, 70)]))
+  tab.click("Plant mine")
+  expect text_of(tab, ".sighting b") == "Wreck | Seed bed | Mine"
+  expect ticks(tab) == [false, true, true] and tab.name_of(stop_here(1)) == "Stop here"
+  for row in [1, 3] { tab.click(stop_here(row)) }
+  expect tab.is_focused(stop_here(3)) and tab.value("Course") == "60"
+  tab.reload()
+  expect ticks(tab) == [true, true, false]
+}
+
+test "a missed stop stays one, and what's within reach is collected though it's no stop" {
+  tab = open_game(from: second_lap([standing(:mine, 62, 1), standing(:wreck, 78, 2)]))
+  for row in [1, 2] { tab.click(stop_here(row)) }
+  tab.click("Play")
+  wait(1s)
+  expect text_of(tab, "#ore .amount, .sighting b") == "Wreck | 150" and ticks(tab) == [true]
+}
+
+test "two that are equally far ahead have a row each, and a tick each" {
+  tab = open_game(from: second_lap([standing(:mine, 57, 60), standing(:mine, 70, 60)]))
+  tab.click(stop_here(2))
+  expect ticks(tab) == [true, false]
+}
+
+// This is how the game saved 12 mines and 3 wrecks before it had stops.
+fn older_save() -> Text {
+  outposts = List.filled_by(15, index => {
+    kind = if index % 5 == 4 { "wreck" } else { "mine" }
+    place = "\"latitude\":700,\"due\":{380_000 + 20_000 * index}"
+    "\{\"kind\":\"{kind}\",{place},\"planted_at\":0,\"crop\":30}"
+  })
+
+  `{"helm":{"tick":1800,"distance":360000,"latitude":600,"course":450,"throttle":"keep_pace"},`
+    + `"deck":{"engines":2,"homes":2,"workshops":1,"beacons":0},`
+    + `"town":{"people":20,"ore":120,"food":90,"dust":0,"hunger":0},`
+    + `"trail":{"standing":[`
+    + outposts.join(",")
+    + `],"sown":450,"spent":0},"deposits":[],"charge":0}`
+}
+
+test "an older save resumes on its course, with every row listed and just the mines ticked" {
+  tab = open_save(older_save())
+  expect text_of(tab, "#latitude") == "60°N → 45°N"
+  expect ticks(tab) == List.filled_by(15, index => index % 5 != 4)
+
+  // The list scrolls by itself, so the buttons under it stay in the window.
+  expect tab.bounding_box("New city").y < 800.0
+  tab.click(stop_here(15))
+  expect tab.is_checked(stop_here(15)) and tab.bounding_box(css("h1")).y > 0.0
 }
