@@ -5,6 +5,7 @@ import ./deck { Building, Deck, has_gained, listed_price, number_of }
 import ./ground { Deposit, Place }
 import ./helm { Helm, Throttle, is_in_twilight, is_unmoved }
 import ./outposts { Kind, Outpost, Trail, are_left_behind, goods_in, is_within_reach }
+import ./pilot
 import ./planet { Latitude, circuit }
 import ./town { Amount, Town, fine_ore, has_eaten, has_paid }
 import ./warning { Warning }
@@ -40,6 +41,7 @@ pub type Game {
   pub readonly trail: Trail,
   pub readonly deposits: List<Deposit>,
   pub readonly charge: Int = 0,
+  pub readonly is_following: Bool = false,
 }
   claim 0 <= @charge <= full_charge
   claim @deck.engines >= 1 and @deck.beacons <= 1 and @deck.plots_used() <= deck.plots
@@ -47,6 +49,8 @@ pub type Game {
   // No outpost is behind the city, or more than a circuit ahead of it. So one is collected only in
   // the very tick in which the city crosses its longitude.
   claim every outpost in @trail.standing { 0 < outpost.due - @helm.distance <= 360_000 }
+  // While the pilot steers, the course is never across the equator's red lines, or between them.
+  claim not @is_following or pilot.is_allowed(@helm.course, @helm.latitude, @deck.top_speed())
   // These say what each method may change, and cover any that's added later.
   claim every pub method {
     @helm.distance >= old @helm.distance and @deposits == old @deposits
@@ -59,6 +63,9 @@ pub type Game {
   }
   claim every pub method except [advance, scrap] { @town.ore <= old @town.ore }
   claim every pub method except [build, build_despite_warning, scrap] { @deck == old @deck }
+  claim every pub method except [steer, set_following] { @is_following == old @is_following }
+  claim every pub method except [set_throttle] { @helm.throttle == old @helm.throttle }
+  claim every pub method except [steer] { @is_following or @helm.course == old @helm.course }
 
 pub Game is Json
 
@@ -125,23 +132,59 @@ spec fn dug_per_circuit(people: Int, deck: Deck, helm: Helm) -> Int {
   by_hand * (1 + deck.workshops) * planet.richness(helm.latitude) / 100
 }
 
+// Steering by hand takes the helm back from the pilot.
 pub fn Game.steer(edit self, course: Latitude) {
-  claim identical(self, Game { ..old self, helm: Helm { ..old @helm, course } })
+  claim identical(self, Game {
+    ..old self,
+    helm: Helm { ..old @helm, course },
+    is_following: false,
+  })
 
+  @is_following = false
   @helm.course = course
 }
 
+pub fn Game.set_following(edit self, is_on: Bool) {
+  claim identical(self, Game { ..old self, helm: @helm, is_following: is_on })
+  claim has_chosen(old self, self)
+
+  if is_on {
+    @helm.course = pilot.course(@helm, @deck.top_speed(), @trail.standing)
+  }
+
+  @is_following = is_on
+}
+
+// The pilot chooses again after every order.
+fn Game.choose_course(edit self) {
+  if @is_following {
+    @helm.course = pilot.course(@helm, @deck.top_speed(), @trail.standing)
+  }
+}
+
+// The course is the pilot's choice for the city as it now is, or if he isn't steering, as it was.
+spec fn has_chosen(before: Game, after: Game) -> Bool {
+  if after.is_following {
+    after.helm.course == pilot.course(after.helm, after.deck.top_speed(), after.trail.standing)
+  } else {
+    after.helm.course == before.helm.course
+  }
+}
+
 pub fn Game.set_throttle(edit self, throttle: Throttle) {
-  claim identical(self, Game { ..old self, helm: Helm { ..old @helm, throttle } })
+  claim identical(self, Game { ..old self, helm: @helm })
+  claim @helm.throttle == throttle and has_chosen(old self, self)
 
   @helm.throttle = throttle
+  @choose_course()
 }
 
 pub fn Game.set_stop(edit self, outpost: Outpost, is_stop: Bool) {
   claim outposts.has_marked(old @trail.standing, @trail.standing, outpost, is_stop)
-  claim @town == old @town and @helm == old @helm
+  claim has_chosen(old self, self) and @town == old @town
 
   @trail.set_stop(outpost, is_stop)
+  @choose_course()
 }
 
 // Plays one tick, and returns the outposts that were collected in it.
@@ -160,6 +203,19 @@ pub fn Game.advance(edit self) -> List<Outpost> {
     @helm.tick == old @helm.tick + 1
       and helm.obeys_throttle(old @helm, @helm, @deck.top_speed())
       and helm.follows_course(old @helm, @helm)
+  }
+
+  // The pilot chooses again just when the city draws level with an outpost or a wreck.
+  claim if (old @trail.standing).any(it => it.due <= @helm.distance) {
+    has_chosen(old self, self)
+  } else {
+    @helm.course == old @helm.course
+  }
+
+  // He never takes the city onto ground where it's slower than dusk, except on its way out of it.
+  claim if @is_following and @deck.top_speed() < planet.dusk_speed(@helm.latitude) {
+    @deck.top_speed() < planet.dusk_speed(old @helm.latitude)
+      and (@helm.latitude == old @helm.latitude or @helm.latitude.abs() > old @helm.latitude.abs())
   }
 
   // Whatever it's told, it doesn't outrun its engines, and so loses ground if dusk is faster.
@@ -184,7 +240,7 @@ pub fn Game.advance(edit self) -> List<Outpost> {
     @town.people == old @town.people + (if @helm.tick % 75 == 0 { change } else { 0 })
   }
 
-  // The pilot's silence stays good until the deck or the course is changed.
+  // The pilot's silence stays good until the deck is changed, or the player steers.
   claim if warning.keeps_up_all_the_way(@deck, old @helm) {
     warning.keeps_up_all_the_way(@deck, @helm)
       and @deck.top_speed() >= planet.dusk_speed(@helm.latitude)
@@ -220,8 +276,7 @@ pub fn Game.advance(edit self) -> List<Outpost> {
   claim @town.food <= old @town.food + food_in(result, @helm.tick)
 
   if @is_over() { return [] }
-  @helm.advance(@deck.top_speed())
-  collected = @trail.collect(@helm.distance, @helm.latitude)
+  collected = pilot.roll(edit @helm, edit @trail, @deck.top_speed(), @is_following)
   @town.dig(@digging())
   @town.eat()
   @unload(collected)
@@ -293,7 +348,7 @@ pub fn Game.plant(edit self, kind: Kind) {
   }
 
   claim if succeeds { has_paid(old @town, @town, planting_price(old self)) }
-  claim @helm == old @helm and @charge == old @charge
+  claim if succeeds { has_chosen(old self, self) }
 
   // An outpost weighs nothing, and the city has to go all the way round to meet it again.
   claim @deck == old @deck
@@ -304,6 +359,7 @@ pub fn Game.plant(edit self, kind: Kind) {
   @town.ore -= @outpost_price()
   due = @helm.distance + circuit
   @trail.add(Outpost { kind, latitude: @helm.latitude, due, planted_at: @helm.tick, crop })
+  @choose_course()
 }
 
 // What the planting switch buys, and the pilot points out. Food isn't ore, so a seed bed on a
@@ -321,6 +377,7 @@ pub fn Game.plant_if_worthwhile(edit self, kind: Kind) -> Bool {
       and is_planted_by(old self, kind, newest)
       and @trail.standing == old @trail.standing + [newest]
       and has_paid(old @town, @town, planting_price(old self))
+      and has_chosen(old self, self)
   }
 
   // Once it's ripe, a mine that's bought in this way more than makes up for the ore that it took.
@@ -405,7 +462,8 @@ pub fn Game.build(edit self, building: Building) {
   // The pilot holds up just what would leave the city too slow, and never an engine.
   claim if may_build(old self, building) {
     succeeds
-      == (building == :engine or warning.keeps_up_all_the_way((old @deck).plus(building), @helm))
+      == (building == :engine
+        or warning.keeps_up_all_the_way((old @deck).plus(building), old @helm))
   } else {
     fails
   }
@@ -438,7 +496,15 @@ fn Game.pay_for(edit self, building: Building) {
 
   if @building_refusal(building) is some(refusal) { fail refusal }
   @town.ore -= @deck.price(building)
-  @deck = @deck.plus(building)
+  @refit(@deck.plus(building))
+}
+
+// The red lines move with the city's speed, so the course has to change along with the deck.
+fn Game.refit(edit self, changed: Deck) {
+  @deck = changed
+  if @is_following {
+    @helm.course = pilot.course(@helm, @deck.top_speed(), @trail.standing)
+  }
 }
 
 spec fn may_build(game: Game, building: Building) -> Bool {
@@ -453,7 +519,8 @@ spec fn may_build(game: Game, building: Building) -> Bool {
 spec fn has_bought(before: Game, after: Game, building: Building) -> Bool {
   has_gained(before.deck, after.deck, building, 1)
     and has_paid(before.town, after.town, listed_price(building, number_of(building, before.deck)))
-    and (after.helm, after.charge) == (before.helm, before.charge)
+    and after.charge == before.charge
+    and has_chosen(before, after)
 }
 
 pub fn Game.scrapping_refusal(self, building: Building) -> DeckRefusal? {
@@ -488,7 +555,7 @@ pub fn Game.scrap(edit self, building: Building) {
 
   if @scrapping_refusal(building) is some(refusal) { fail refusal }
   @town.ore += @deck.refund(building)
-  @deck = @deck.minus(building)
+  @refit(@deck.minus(building))
   if building == :beacon { @charge = 0 }
 }
 
@@ -507,6 +574,6 @@ spec fn has_scrapped(before: Game, after: Game, building: Building) -> Bool {
   refund = listed_price(building, number_of(building, after.deck)) / 2
   has_gained(before.deck, after.deck, building, -1)
     and has_paid(before.town, after.town, -refund)
-    and after.helm == before.helm
+    and has_chosen(before, after)
     and after.charge == (if building == :beacon { 0 } else { before.charge })
 }

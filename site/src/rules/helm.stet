@@ -25,6 +25,11 @@ pub spec fn lead_of(helm: Helm) -> Int { helm.distance - 200 * helm.tick }
 
 pub spec fn is_in_twilight(helm: Helm) -> Bool { -20_000 <= lead_of(helm) <= 20_000 }
 
+// What lies ahead of a halted city is judged as if it kept pace.
+pub fn Helm.rolling_throttle(self) -> Throttle {
+  if @throttle == :halt { :keep_pace } else { @throttle }
+}
+
 // The latitude at which dusk is fastest, between here and the end of the course.
 pub fn Helm.fastest_latitude(self) -> Latitude {
   (south, north) = (min(@latitude, @course), max(@latitude, @course))
@@ -49,6 +54,7 @@ pub fn Helm.advance(edit self, top_speed: Int) {
   claim 0 <= @distance - old @distance <= stride(top_speed, old @latitude)
   claim (@latitude - old @latitude).abs() <= 1
   claim obeys_throttle(old self, self, top_speed) and follows_course(old self, self)
+  claim @course == old @course
 
   // A city that's slower than dusk loses ground. One that's fast enough, and keeps pace, stays
   // safe.
@@ -91,7 +97,7 @@ pub spec fn obeys_throttle(before: Helm, after: Helm, top_speed: Int) -> Bool {
 pub spec fn follows_course(before: Helm, after: Helm) -> Bool {
   is_turning = before.throttle != :halt and before.course != before.latitude
   turn = if not is_turning { 0 } else if before.course > before.latitude { 1 } else { -1 }
-  after.latitude == before.latitude + turn and after.course == before.course
+  after.latitude == before.latitude + turn
 }
 
 pub spec fn is_unmoved(before: Helm, after: Helm) -> Bool {

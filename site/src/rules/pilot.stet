@@ -1,0 +1,64 @@
+// How the pilot chooses a course while the city follows the trail.
+import ./helm { Helm }
+import ./outposts { Outpost, Trail }
+import ./planet { Latitude, dusk_speed, max_latitude }
+
+// The latitudes that the pilot may steer for, including both ends.
+data Allowed { south: Latitude, north: Latitude } where south <= north
+
+fn Allowed.new(city: Latitude, top_speed: Int) -> Allowed {
+  claim every latitude: Latitude {
+    (result.south <= latitude <= result.north) == is_allowed(latitude, city, top_speed)
+  }
+
+  line = planet.red_line(top_speed)
+  if line == 0 { return Allowed { south: -max_latitude, north: max_latitude } }
+  if city < 0 { return Allowed { south: -max_latitude, north: -line } }
+  Allowed { south: line, north: max_latitude }
+}
+
+fn Allowed.nearest(self, latitude: Latitude) -> Latitude { latitude.clamp(@south, @north) }
+
+// Claims use this in place of the red line, which lies on a whole degree or at the edge of the ice.
+pub fn is_allowed(latitude: Latitude, city: Latitude, top_speed: Int) -> Bool {
+  poleward = if city < 0 { -latitude } else { latitude }
+  top_speed >= 400
+    or poleward == 800
+    or (poleward > 0 and top_speed >= dusk_speed(poleward / 10 * 10))
+}
+
+// Whether the city would collect the outpost by turning for `aim` now.
+fn would_collect(helm: Helm, top_speed: Int, outpost: Outpost, aim: Latitude) -> Bool {
+  // A turn that never comes within reach needn't be played out.
+  closest = outpost.latitude.clamp(min(helm.latitude, aim), max(helm.latitude, aim))
+  if not outpost.is_reached(outpost.due, closest) { return false }
+  var future = Helm { ..helm, course: aim, throttle: helm.rolling_throttle() }
+  while future.distance < outpost.due and future.latitude != aim { future.advance(top_speed) }
+  outpost.is_reached(outpost.due, future.latitude)
+}
+
+pub fn course(helm: Helm, top_speed: Int, standing: [Outpost]) -> Latitude {
+  claim is_allowed(result, helm.latitude, top_speed)
+
+  allowed = Allowed(helm.latitude, top_speed)
+  next = standing
+    .filter(it => it.is_stop())
+    .sorted_by(it => (it.due, -it.latitude))
+    .first_where(it => would_collect(helm, top_speed, it, allowed.nearest(it.latitude)))
+  allowed.nearest(next?.latitude else helm.latitude)
+}
+
+// One tick of travel, which returns what was collected. The game and its forecasts all go through
+// this, so that they can't disagree.
+pub fn roll(
+  edit helm: Helm,
+  edit trail: Trail,
+  top_speed: Int,
+  is_following: Bool,
+) -> List<Outpost> {
+  helm.advance(top_speed)
+  if not trail.standing.any(it => it.due <= helm.distance) { return [] }
+  collected = trail.collect(helm.distance, helm.latitude)
+  if is_following { helm.course = course(helm, top_speed, trail.standing) }
+  collected
+}
