@@ -46,6 +46,12 @@ pub fn far_mines(count: Size) -> Trail {
 
 pub fn game_of(setup: Setup) -> Game { json.decode<Game>(json.encode(setup)) }
 
+pub fn following(setup: Setup) -> Game {
+  var city = game_of(setup)
+  city.set_following(true)
+  city
+}
+
 pub fn open_game(from: Setup = Setup {}, browser: Str = "tab") -> BrowserTab {
   open_save(json.encode(from), browser: browser)
 }

@@ -35,6 +35,8 @@ pub live plants_on_deposits = @planting_choice.value
 live record = storage.slot<Int?>("quickest-win", none)
 pub live quickest_win = @record.value
 
+pub live forecast = lookout.forecast(@current)
+
 pub live is_waiting_to_begin = @is_paused and @current.helm.tick == 0
 
 // The pictures are drawn `tick_share` of the way from the last tick's helm to this one's.

@@ -108,14 +108,3 @@ pub spec fn is_unmoved(before: Helm, after: Helm) -> Bool {
 fn Helm.pacing_stride(self) -> Int {
   if @zone() == :day { dusk_step / 4 } else { dusk_step + max(0, -@lead()) }
 }
-
-// Where the city will be after each of the next ticks, if nothing is changed.
-pub fn Helm.forecast(self, top_speed: Int, ticks: Int) -> List<Helm> {
-  var future = self, path = List<Helm>()
-  for _ in 0..ticks {
-    future.advance(top_speed)
-    path.push(future)
-  }
-
-  path
-}

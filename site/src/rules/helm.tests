@@ -2,7 +2,9 @@
 const at_sixty = Helm { latitude: 600, course: 600 }
 
 fn after(helm: Helm, top_speed: Int, ticks: Int) -> Helm {
-  helm.forecast(top_speed, ticks)[ticks - 1]
+  var later = helm
+  for _ in 0..ticks { later.advance(top_speed) }
+  later
 }
 
 test "keeping pace uses no more speed than it needs" {

@@ -2,15 +2,33 @@
 import ./game { Game }
 import ./helm { Helm }
 import ./outposts { Outpost }
+import ./pilot
 import ./planet { Zone, ticks_per_second }
 
 const ticks_foreseen = 15 * ticks_per_second
 
-pub data Sighting { outpost: Outpost, degrees_ahead: Int, is_on_course: Bool }
+const ticks_between_marks = 8
+
+// What will become of an outpost when the city next passes it.
+pub type Prospect = on_course | off_course | too_slow | too_sharp
+
+pub data Sighting { outpost: Outpost, degrees_ahead: Int, prospect: Prospect }
+
+// There's a sighting for every outpost and wreck, nearest first.
+pub data Forecast { sightings: List<Sighting>, track: List<Helm> }
+
 pub data Peril { zone: Zone, seconds: Int }
 
+// Where the city will be after each of the next ticks.
 pub fn path_ahead(game: Game) -> List<Helm> {
-  game.helm.forecast(game.deck.top_speed(), ticks_foreseen)
+  speed = game.deck.top_speed()
+  var helm = game.helm, trail = copy game.trail, path = List<Helm>()
+  for _ in 0..ticks_foreseen {
+    _ = pilot.roll(edit helm, edit trail, speed, game.is_following)
+    path.push(helm)
+  }
+
+  path
 }
 
 // When the city will next be outside twilight, if that's soon.
@@ -34,18 +52,38 @@ pub fn will_reach_twilight(game: Game) -> Bool {
   false
 }
 
-// Every outpost and wreck, nearest first.
-pub fn sightings(game: Game) -> List<Sighting> {
-  // The city turns by a tenth of a degree in each tick, but only once it's rolling.
-  var rolling = game.helm
-  if rolling.throttle == :halt { rolling.throttle = :keep_pace }
-  turn = rolling.forecast(game.deck.top_speed(), (game.helm.course - game.helm.latitude).abs())
-  game.trail.standing.sorted_by(it => it.due).map(outpost => {
-    latitude = turn.first_where(it => it.distance >= outpost.due)?.latitude else game.helm.course
-    Sighting {
-      outpost,
-      degrees_ahead: (outpost.due - game.helm.distance).ceil_div(planet.degree),
-      is_on_course: outpost.is_reached(outpost.due, latitude),
-    }
+// The whole of the next circuit. It's played out even if the city wouldn't live to finish it.
+pub fn forecast(game: Game) -> Forecast {
+  city = rolling(game)
+  (speed, end) = (city.deck.top_speed(), city.helm.distance + planet.circuit)
+  var helm = city.helm, trail = copy city.trail
+  var track = List<Helm>(), collected = List<Outpost>()
+  while helm.distance < end {
+    collected.append(pilot.roll(edit helm, edit trail, speed, city.is_following))
+    if helm.tick % ticks_between_marks == 0 or helm.distance >= end { track.push(helm) }
+  }
+
+  sightings = city.trail.standing.sorted_by(it => it.due).map(outpost => Sighting {
+    outpost,
+    degrees_ahead: (outpost.due - city.helm.distance).ceil_div(planet.degree),
+    prospect: if collected.has(outpost) { :on_course } else { why_missed(city, outpost) },
   })
+
+  Forecast { sightings, track }
+}
+
+// A halted city is judged as if it had just been told to keep pace.
+fn rolling(game: Game) -> Game {
+  var city = copy game
+  if city.helm.throttle == :halt { city.set_throttle(:keep_pace) }
+  city
+}
+
+fn why_missed(city: Game, outpost: Outpost) -> Prospect {
+  if not city.is_following or not outpost.is_stop() { return :off_course }
+  if pilot.is_too_slow_for(outpost, city.helm, city.deck.top_speed()) {
+    :too_slow
+  } else {
+    :too_sharp
+  }
 }

@@ -48,6 +48,12 @@ pub fn course(helm: Helm, top_speed: Int, standing: [Outpost]) -> Latitude {
   allowed.nearest(next?.latitude else helm.latitude)
 }
 
+// Its aim is out of reach of it, and the city won't collect it on the way out of slow ground.
+pub fn is_too_slow_for(stop: Outpost, helm: Helm, top_speed: Int) -> Bool {
+  aim = Allowed(helm.latitude, top_speed).nearest(stop.latitude)
+  not stop.is_reached(stop.due, aim) and not would_collect(helm, top_speed, stop, aim)
+}
+
 // One tick of travel, which returns what was collected. The game and its forecasts all go through
 // this, so that they can't disagree.
 pub fn roll(

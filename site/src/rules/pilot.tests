@@ -1,13 +1,7 @@
-import ../helpers { Setup, game_of, second_lap, standing }
+import ../helpers { Setup, following, game_of, second_lap, standing }
 import ./deck { Deck }
 import ./game { Game }
 import ./town { Town }
-
-fn following(setup: Setup) -> Game {
-  var city = game_of(setup)
-  city.set_following(true)
-  city
-}
 
 fn play(edit city: Game, seconds: Int) {
   for _ in 0..25 * seconds { _ = city.advance() }

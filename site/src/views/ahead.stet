@@ -1,12 +1,19 @@
 // The circuit ahead, as a map and as a list of all that there is to collect.
-import ../rules/lookout { Sighting }
+import ../rules/lookout { Prospect, Sighting }
 import ../rules/outposts { Outpost }
 import ../session
 import ../words
 import ./pictures { Chart }
 
+table verdict(prospect: Prospect) -> Str {
+  :on_course  => "✓ on course"
+  :off_course => "off course"
+  :too_slow   => "too slow there"
+  :too_sharp  => "too sharp a turn"
+}
+
 pub view Ahead() {
-  live sightings = lookout.sightings(session.current)
+  live sightings = session.forecast.sightings
 
   <section class="ahead">
     <h2>"The circuit ahead"</h2>
@@ -40,11 +47,12 @@ view Row(sighting: Sighting) {
         {words.goods(@outpost.kind, @outpost.stored(session.current.helm.tick))}
       </span>
       <small>"{words.latitude(@outpost.latitude)}, {sighting.degrees_ahead}° ahead"</small>
-      if sighting.is_on_course {
-        <small class="food">"✓ on course"</small>
-      } else {
-        <small>"off course"</small>
-      }
+      <small
+        class.food={sighting.prospect == :on_course}
+        class.alarm={sighting.prospect is :too_slow | :too_sharp}
+      >
+        {verdict(sighting.prospect)}
+      </small>
     </button>
     <label>
       <input
