@@ -6,6 +6,7 @@ import ./words
 pub type Order =
   | north
   | south
+  | follow
   | full_ahead
   | keep_pace
   | halt
@@ -21,6 +22,7 @@ pub type Order =
 pub live all = [
   Command { id: Order.north, label: "Steer north", keys: "up" },
   Command { id: Order.south, label: "Steer south", keys: "down" },
+  Command { id: Order.follow, label: "Follow the trail", keys: "t" },
   Command { id: Order.mine, label: "Plant a mine", keys: "m" },
   Command { id: Order.seed_bed, label: "Plant a seed bed", keys: "s" },
   Command { id: Order.pause, label: "Play or pause", keys: "p" },
@@ -48,6 +50,7 @@ fn obey(order: Order) {
   match order {
     :north => session.steer_to(course + 2)
     :south => session.steer_to(course - 2)
+    :follow => session.set_following(not session.current.is_following)
     :full_ahead => session.set_throttle(:full_ahead)
     :keep_pace => session.set_throttle(:keep_pace)
     :halt => session.set_throttle(:halt)

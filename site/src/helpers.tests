@@ -1,5 +1,5 @@
 import json { Json }
-import test_tabs { BrowserTab, css, open_blank_tab }
+import test_tabs { BrowserTab, css, open_blank_tab, role }
 import ./rules/deck { Deck }
 import ./rules/game { Game }
 import ./rules/ground { Deposit }
@@ -66,6 +66,10 @@ pub fn open_save(saved: Str?, browser: Str = "tab") -> BrowserTab {
 }
 
 pub fn text_of(tab: BrowserTab, selector: Str) -> Text { tab.texts(css(selector)).join(" | ") }
+
+pub fn planting_switch() -> Text { role(:switch, "Plant on every spring, and lodes that pay") }
+
+pub fn trail_switch() -> Text { role(:switch, "Follow the trail") }
 
 // The "Stop here" of a row in the circuit ahead, counting from 1.
 pub fn stop_here(row: Int) -> Text { css(".ahead li:nth-child({row}) input") }

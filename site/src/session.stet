@@ -196,6 +196,11 @@ pub fn steer_to(degrees: Int) {
   save()
 }
 
+pub fn set_following(is_on: Bool) {
+  @current.set_following(is_on)
+  save()
+}
+
 pub fn set_stop(outpost: Outpost, is_stop: Bool) {
   @current.set_stop(outpost, is_stop)
   save()

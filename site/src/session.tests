@@ -1,6 +1,6 @@
 import json
 import test_tabs { BrowserTab, css, open_tab, wait }
-import ./helpers { Setup, open_game, text_of, trail_of }
+import ./helpers { Setup, open_game, stop_here, text_of, trail_of }
 import ./rules/outposts { Outpost }
 import ./rules/town { Town }
 
@@ -122,11 +122,13 @@ test "a tab that missed a quicker win doesn't save a slower one over it" {
 }
 
 // These are all the kinds of order that change what's saved.
-type Order = steer | halt | plant | build | overrule | scrap | abandon
+type Order = steer | follow | mark | halt | plant | build | overrule | scrap | abandon
 
 fn give(tab: BrowserTab, order: Order) {
   match order {
     :steer => tab.press("up")
+    :follow => tab.press("t")
+    :mark => tab.click(stop_here(1))
     :halt => tab.click("Halt and dig")
     :plant => tab.click("Plant mine")
     :build => tab.click("Build engine")
@@ -137,7 +139,10 @@ fn give(tab: BrowserTab, order: Order) {
 }
 
 // The pilot would warn this city against another home.
-const turning = Setup { helm: helm.Helm { latitude: 600, course: 560 } }
+const turning = Setup {
+  helm: helm.Helm { latitude: 600, course: 560 },
+  trail: trail_of([Outpost { kind: :wreck, latitude: 0, due: 90_000, planted_at: 0, crop: 50 }]),
+}
 
 test "whatever is done in a tab that missed a save, that save is kept" {
   set_time_limit(120s)
@@ -195,6 +200,7 @@ test "every order reaches the other tabs at once, so that their next save can't 
   first = open_game(from: turning)
   second = open_tab("/")
   figures = "#latitude, #ore .amount, #speeds b, .segmented [aria-pressed=true], .sighting"
+    + ", .ahead label:has(:checked)"
   earlier = text_of(first, figures)
   give(second, each(Order.all))
   expect text_of(second, figures) != earlier

@@ -1,4 +1,5 @@
 .ahead { display: flex; flex: 1 1 0; flex-direction: column; gap: 6px; min-height: 240px }
+kbd { padding: 0 4px; font-size: 10px; line-height: 1.3 }
 
 /* The list takes the room that's left, and scrolls in it. */
 ul { flex: 1 1 0; margin: 0; padding: 2px; overflow-y: auto; list-style: none; scrollbar-width: thin }

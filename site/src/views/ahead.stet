@@ -18,6 +18,17 @@ pub view Ahead() {
   <section class="ahead">
     <h2>"The circuit ahead"</h2>
     <Chart/>
+    <label>
+      <input
+        type="checkbox"
+        role="switch"
+        aria-keyshortcuts="T"
+        checked={session.current.is_following}
+        on.change={session.set_following(checked)}
+      />
+      "Follow the trail"
+      <kbd class="wide-only" aria-hidden="true">"T"</kbd>
+    </label>
     if @sightings.is_empty() { <small>"Nothing is waiting for us. Plant something."</small> }
     <ul>
       for sighting in @sightings key identity(sighting.outpost) {

@@ -1,6 +1,6 @@
 import test_tabs { BrowserTab, TestColor, css, wait }
 import ../helpers {
-  Setup, open_game, open_save, second_lap, standing, stop_here, text_of, trail_of,
+  Setup, open_game, open_save, second_lap, standing, stop_here, text_of, trail_of, trail_switch,
 }
 import ../rules/helm { Helm }
 import ../rules/outposts { Outpost }
@@ -104,11 +104,99 @@ fn older_save() -> Text {
 
 test "an older save resumes on its course, with every row listed and just the mines ticked" {
   tab = open_save(older_save())
-  expect text_of(tab, "#latitude") == "60°N → 45°N"
+  expect text_of(tab, "#latitude") == "60°N → 45°N" and not tab.is_checked(trail_switch())
   expect ticks(tab) == List.filled_by(15, index => index % 5 != 4)
 
   // The list scrolls by itself, so the buttons under it stay in the window.
   expect tab.bounding_box("New city").y < 800.0
   tab.click(stop_here(15))
   expect tab.is_checked(stop_here(15)) and tab.bounding_box(css("h1")).y > 0.0
+}
+
+test "a new city starts with the switch off" {
+  tab = open_save(older_save())
+  tab.click(trail_switch())
+  expect tab.is_checked(trail_switch())
+  for button in ["New city", "Abandon it"] { tab.click(button) }
+  expect not tab.is_checked(trail_switch())
+}
+
+fn three_in_a_row() -> Setup {
+  second_lap([standing(:mine, 70, 40), standing(:wreck, 78, 70), standing(:seed_bed, 58, 100)])
+}
+
+fn verdicts(tab: BrowserTab) -> Text { text_of(tab, ".sighting > :last-child") }
+
+test "T hands the helm to the pilot, who collects each stop" {
+  set_time_limit(120s)
+  tab = open_game(from: three_in_a_row())
+  expect verdicts(tab) == "off course | off course | ✓ on course"
+  tab.press("t")
+  expect tab.is_checked(trail_switch()) and text_of(tab, "#latitude") == "60°N → 70°N"
+  expect verdicts(tab) == "✓ on course | off course | ✓ on course"
+  tab.set_frame_rate(4)
+  tab.click("Play")
+  wait(9s)
+  expect tab.value("Course") == "58"
+  wait(12s)
+  expect text_of(tab, ".sighting b, #latitude, #ore .amount, #food .amount")
+    == "Wreck | 58°N | 156 | 109"
+}
+
+test "a reload keeps the switch and a ticked wreck" {
+  tab = open_game(from: three_in_a_row())
+  tab.click(trail_switch())
+  tab.click(stop_here(2))
+  tab.reload()
+  expect tab.is_checked(trail_switch()) and ticks(tab) == [true, true, true]
+  expect verdicts(tab) == "✓ on course | ✓ on course | ✓ on course"
+}
+
+test "unticking a stop turns the pilot for the next, and a key then steers from his course" {
+  tab = open_game(from: three_in_a_row())
+  tab.click(trail_switch())
+  tab.click(stop_here(1))
+  expect tab.value("Course") == "58" and verdicts(tab) == "off course | off course | ✓ on course"
+  tab.press("up")
+  expect tab.value("Course") == "60" and not tab.is_checked(trail_switch())
+}
+
+type Handover = slider | row | globe | switch | key
+
+test "any steering by hand turns the switch off, and switching it off leaves the course alone" {
+  set_time_limit(120s)
+  tab = open_game(from: three_in_a_row())
+  globe = tab.bounding_box(css(".globe"))
+  for (way, course) in [
+    (Handover.slider, "65"),
+    (Handover.row, "70"),
+    (Handover.globe, "33"),
+    (Handover.switch, "70"),
+    (Handover.key, "70"),
+  ] {
+    tab.press("t")
+    expect tab.is_checked(trail_switch())
+    match way {
+      :slider => tab.type("Course", course)
+      :row => tab.click(css("li:first-child .sighting"))
+      :globe => {
+        tab.point_at(css(".globe"), globe.width / 2.0, globe.height / 2.0)
+        tab.click(css(".globe"))
+      }
+      :switch => tab.click(trail_switch())
+      :key => tab.press("t")
+    }
+
+    expect tab.value("Course") == course and not tab.is_checked(trail_switch())
+  }
+}
+
+test "a stop that will be missed says why, while the switch is on" {
+  sharp = Outpost { ..standing(:mine, 0, 20), latitude: 696 }
+  tab = open_game(from: second_lap([sharp, standing(:mine, 50, 21), standing(:mine, 49, 90)]))
+  tab.press("t")
+  expect verdicts(tab) == "✓ on course | too sharp a turn | too slow there"
+  expect tab.value("Course") == "70"
+  tab.press("t")
+  expect verdicts(tab) == "✓ on course | off course | off course"
 }

@@ -68,7 +68,7 @@ view Course() {
       aria-valuetext={words.latitude(@helm.course)}
       min="-80"
       max="80"
-      value={@helm.course / 10}
+      value={words.whole_degrees(@helm.course)}
       on.input={session.steer_to(value)}
     />
   </div>

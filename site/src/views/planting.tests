@@ -1,5 +1,5 @@
-import test_tabs { BrowserTab, css, role, wait }
-import ../helpers { Setup, far_mines, open_game, text_of }
+import test_tabs { BrowserTab, css, wait }
+import ../helpers { Setup, far_mines, open_game, planting_switch, text_of }
 import ../rules/ground { Deposit, Place }
 import ../rules/helm { Helm }
 import ../rules/outposts { Outpost }
@@ -29,7 +29,7 @@ test "deposits are planted by themselves only if the switch is on" {
   set_time_limit(120s)
   (is_on, price) = each((false, "6 ore"), (true, "10 ore"))
   tab = open_game(from: Setup { deposits: [lode, spring] })
-  if is_on { tab.click(role(:switch)) }
+  if is_on { tab.click(planting_switch()) }
   tab.click("Play")
   wait(12s)
   expect text_of(tab, "[aria-label='Plant mine'] .ore") == price
@@ -50,7 +50,7 @@ test "the switch buys a mine, and the pilot urges it, only if it yields more tha
   tab = open_game(from: Setup { deposits: [lode], trail: far_mines(standing) })
   expect ore_and_price(tab) == before and text_of(tab, ".pilot b") == headline
   expect text_of(tab, "[aria-label='Plant mine'] small") == "On a lode: ×3 | yields 36 ore"
-  tab.click(role(:switch))
+  tab.click(planting_switch())
   tab.click("Play")
   wait(1s)
   expect ore_and_price(tab) == after
@@ -60,7 +60,7 @@ test "the switch buys a mine that comes to pay because a harvest has lowered its
   var trail = far_mines(14)
   trail.add(Outpost { kind: :seed_bed, latitude: 600, due: 5000, planted_at: 0, crop: 8 })
   tab = open_game(from: Setup { deposits: [lode], trail })
-  tab.click(role(:switch))
+  tab.click(planting_switch())
   tab.click("Play")
   wait(700ms)
   expect ore_and_price(tab) == "120 | 36 ore"
@@ -71,7 +71,7 @@ test "the switch buys a mine that comes to pay because a harvest has lowered its
 test "the switch buys a mine that comes to pay because the city has turned to richer ground" {
   turning = Helm { latitude: 600, course: 570 }
   tab = open_game(from: Setup { helm: turning, deposits: [lode], trail: far_mines(15) })
-  tab.click(role(:switch))
+  tab.click(planting_switch())
   expect text_of(tab, ".pilot b") != "A lode, right under us"
   tab.click("Play")
   wait(1s)
@@ -90,7 +90,7 @@ test "a seed bed on a spring is urged and bought, though it costs more than it y
   expect text_of(tab, "[aria-label='Plant seed bed'] :is(.ore, small)")
     == "38 ore | On a spring: ×3 | yields 24 food"
   expect text_of(tab, ".pilot b") == "A spring, right under us"
-  tab.click(role(:switch))
+  tab.click(planting_switch())
   tab.click("Play")
   wait(1s)
   expect ore_and_price(tab) == "82 | 40 ore"

@@ -1,6 +1,8 @@
 import json
 import test_tabs { BrowserTab, open_tab, role, wait }
-import ../helpers { Setup, far_mines, open_game, open_save, text_of, with_each_number_as }
+import ../helpers {
+  Setup, far_mines, open_game, open_save, planting_switch, text_of, with_each_number_as,
+}
 import ../rules/deck { Deck }
 import ../rules/ground { Deposit, Place }
 import ../rules/helm { Helm }
@@ -143,11 +145,11 @@ test "in two tabs that opened on one damaged save, the message goes at the same 
 
 test "a damaged save takes neither the quickest win nor the switch's setting with it" {
   tab = open_game()
-  tab.click(role(:switch))
+  tab.click(planting_switch())
   tab.store(:local, "quickest-win", "9000")
   tab.store(:local, "journey", cut_off(), is_heard: false)
   tab.reload()
   wait(1200ms)
   expect tells_of_loss(tab)
-  expect tab.is_checked(role(:switch)) and tab.stored(:local, "quickest-win") == "9000"
+  expect tab.is_checked(planting_switch()) and tab.stored(:local, "quickest-win") == "9000"
 }
