@@ -1,7 +1,7 @@
 // How the game's numbers are written for the player.
 import ./rules/outposts { Kind }
 import ./rules/planet
-import ./rules/warning { Warning }
+import ./rules/warning { Shortfall, Warning }
 
 pub fn speed(tenths: Int) -> Text { "{tenths / 10}.{tenths % 10} km/h" }
 
@@ -36,6 +36,16 @@ pub fn goods(kind: Kind, amount: Int) -> Text {
 }
 
 pub fn caution(danger: Warning) -> Text {
+  var sentences = List<Text>()
+  if danger.shortfall is some(shortfall) { sentences.push(slower_than_dusk(shortfall)) }
+  if danger.stops_lost > 0 {
+    sentences.push("We'd be too slow for {danger.stops_lost} of our stops.")
+  }
+
+  sentences.join(" ")
+}
+
+fn slower_than_dusk(danger: Shortfall) -> Text {
   dusk = "{speed(planet.dusk_speed(danger.latitude))} at {latitude(danger.latitude)}"
   "We'd make {speed(danger.speed)}, and dusk makes {dusk}. {remedy(danger.speed)}"
 }

@@ -447,30 +447,62 @@ pub fn Game.building_refusal(self, building: Building) -> DeckRefusal? {
   none
 }
 
+fn Game.warning_about(self, changed: Deck) -> Warning? {
+  shortfall = warning.if_slower_than_dusk(changed, @helm)
+  stops_lost = @stops_lost_by(changed)
+  if shortfall is none and stops_lost == 0 { none } else { Warning { shortfall, stops_lost } }
+}
+
+// Stops are the pilot's concern only while he's steering for them.
+fn Game.stops_lost_by(self, changed: Deck) -> Int {
+  claim @is_following or result == 0
+
+  if @is_following {
+    warning.count_lost_stops(@deck, changed, @helm, @trail.standing)
+  } else {
+    0
+  }
+}
+
+spec fn is_harmless(game: Game, changed: Deck) -> Bool {
+  warning.keeps_up_all_the_way(changed, game.helm) and game.stops_lost_by(changed) == 0
+}
+
+// The warning tells of both harms, each just if it would come.
+spec fn is_whole_truth(danger: Warning, game: Game, changed: Deck) -> Bool {
+  is_speed_right = match danger.shortfall {
+    some(it) => warning.is_true_of(it, changed, game.helm)
+    none => warning.keeps_up_all_the_way(changed, game.helm)
+  }
+
+  is_speed_right
+    and danger.stops_lost == game.stops_lost_by(changed)
+    and not is_harmless(game, changed)
+}
+
 // An engine never slows the city, so it needs no warning even if one more isn't enough.
 pub fn Game.building_warning(self, building: Building) -> Warning? {
-  claim if result is some(it) { warning.is_true_of(it, @deck.plus(building), @helm) }
+  claim if result is some(it) { is_whole_truth(it, self, @deck.plus(building)) }
 
   if building == :engine or @deck.count(building) == deck.plots { return none }
-  warning.if_slower_than_dusk(@deck.plus(building), @helm)
+  @warning_about(@deck.plus(building))
 }
 
 // Fails with the pilot's Warning, if there is one.
 pub fn Game.build(edit self, building: Building) {
   claim if fails { identical(self, old self) } else { has_bought(old self, self, building) }
 
-  // The pilot holds up just what would leave the city too slow, and never an engine.
+  // The pilot holds up just what would leave the city too slow for dusk or for a stop, and never an
+  // engine.
   claim if may_build(old self, building) {
-    succeeds
-      == (building == :engine
-        or warning.keeps_up_all_the_way((old @deck).plus(building), old @helm))
+    succeeds == (building == :engine or is_harmless(old self, (old @deck).plus(building)))
   } else {
     fails
   }
 
   // What's held up comes with a warning, and the warning is true.
   claim (fails Warning { .. }) == (fails and may_build(old self, building))
-  claim if fails Warning(danger) { warning.is_true_of(danger, @deck.plus(building), @helm) }
+  claim if fails Warning(danger) { is_whole_truth(danger, self, @deck.plus(building)) }
 
   // A purchase that slows the city only goes through if it can still keep up with dusk.
   claim if @deck.top_speed() < old @deck.top_speed() {
@@ -536,8 +568,8 @@ pub fn Game.scrapping_warning(self, building: Building) -> Warning? {
   claim (result is not none)
     == (building == :engine
       and may_scrap(self, building)
-      and not warning.keeps_up_all_the_way(@deck.minus(building), @helm))
-  claim if result is some(it) { warning.is_true_of(it, @deck.minus(building), @helm) }
+      and not is_harmless(self, @deck.minus(building)))
+  claim if result is some(it) { is_whole_truth(it, self, @deck.minus(building)) }
 
   // Without a warning, scrapping never slows the city to less than dusk's speed.
   claim if may_scrap(self, building) and result is none {
@@ -546,7 +578,7 @@ pub fn Game.scrapping_warning(self, building: Building) -> Warning? {
   }
 
   if building != :engine or @scrapping_refusal(building) is not none { return none }
-  warning.if_slower_than_dusk(@deck.minus(building), @helm)
+  @warning_about(@deck.minus(building))
 }
 
 pub fn Game.scrap(edit self, building: Building) {

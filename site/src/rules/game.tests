@@ -1,4 +1,5 @@
 import ../helpers { with_each_number_as }
+import ./warning { Shortfall }
 
 // A new game on a planet with no deposits or wrecks.
 fn bare() -> Game { Game { ..Game(1), trail: Trail(), deposits: [] } }
@@ -101,7 +102,11 @@ test "a city that stays at full ahead outruns dusk, and burns" {
 test "the second home would be too heavy, and is built only despite a warning" {
   var game = bare()
   game.build(:home)
-  expect game.build(:home) fails Warning { speed: 194, latitude: 600 }
+  expect game.build(:home) fails Warning {
+    shortfall: some(Shortfall { speed: 194, latitude: 600 }),
+    stops_lost: 0,
+  }
+
   expect game.deck.homes == 3 and game.town.ore == 90
   game.build_despite_warning(:home)
   expect game.deck.homes == 4 and game.town.ore == 55
@@ -130,7 +135,11 @@ test "a beacon that's built despite the pilot costs its whole price, and there's
     town: Town { people: 80, ore: 1250, food: 50 },
   }
 
-  expect game.build(:beacon) fails Warning { speed: 176, latitude: 600 }
+  expect game.build(:beacon) fails Warning {
+    shortfall: some(Shortfall { speed: 176, latitude: 600 }),
+    stops_lost: 0,
+  }
+
   game.build_despite_warning(:beacon)
   expect game.town.ore == 650 and game.deck.weight() == 1020
   expect game.build_despite_warning(:beacon) fails DeckRefusal.already_built
@@ -138,7 +147,8 @@ test "a beacon that's built despite the pilot costs its whole price, and there's
 
 test "scrap gives ore back, but the last engine and a full home have to stay" {
   var game = bare()
-  expect game.scrapping_warning(:engine) == Warning { speed: 144, latitude: 600 }
+  expect game.scrapping_warning(:engine)
+    == Warning { shortfall: Shortfall { speed: 144, latitude: 600 } }
   game.scrap(:engine)
   game.scrap(:workshop)
   expect game.town.ore == 120 + 15 + 15

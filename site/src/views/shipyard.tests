@@ -1,5 +1,5 @@
 import test_tabs { BrowserTab, css, wait }
-import ../helpers { Setup, open_game, text_of }
+import ../helpers { Setup, open_game, second_lap, standing, stop_here, text_of }
 import ../rules/deck { Deck }
 import ../rules/helm { Helm }
 import ../rules/town { Town }
@@ -187,4 +187,56 @@ fn says_yes(tab: BrowserTab) -> Bool {
   yes = ["Build anyway", "Scrap anyway", "Scrap it"].first_where(it => tab.is_visible(it))
   tab.click(yes else return false)
   true
+}
+
+fn near_the_line() -> Setup {
+  second_lap([
+    standing(:mine, 65, 40),
+    standing(:mine, 51, 120),
+    standing(:seed_bed, 52, 200),
+    standing(:mine, 54, 280),
+  ])
+}
+
+test "the pilot says nothing of stops while the switch is off" {
+  tab = open_game(from: near_the_line())
+  tab.click("Build home")
+  expect not tab.is_visible(css("dialog")) and text_of(tab, "#ore .amount") == "90"
+}
+
+test "the pilot warns of the stops that a home would cost, and may be overruled" {
+  tab = open_game(from: near_the_line())
+  figures = ".sighting > :last-child, #ore .amount, #speeds b"
+  tab.press("t")
+  earlier = text_of(tab, figures)
+  expect earlier == "{"✓ on course | ".repeat(4)}120 | 23.2 km/h | 20.0 km/h"
+  tab.click("Build home")
+  expect text_of(tab, "dialog p") == "We'd be too slow for 2 of our stops."
+  tab.click("Hold off")
+  expect text_of(tab, figures) == earlier
+  for button in ["Build home", "Build anyway"] { tab.click(button) }
+  expect text_of(tab, figures)
+    == "✓ on course | too slow there | too slow there | ✓ on course | 90 | 21.1 km/h | 20.0 km/h"
+}
+
+test "one question gives both warnings, and counts only stops that would newly be lost" {
+  var setup = near_the_line()
+  setup.trail.add(standing(:mine, 20, 300))
+  tab = open_game(from: setup)
+  tab.press("t")
+  tab.click(stop_here(2))
+  tab.click("Scrap engine")
+  expect text_of(tab, "dialog p")
+    == "We'd make 14.4 km/h, and dusk makes 20.0 km/h at 60°N. To keep up, we need more engines or "
+      + "a latitude of 69° or higher. We'd be too slow for 2 of our stops."
+  tab.click("Scrap anyway")
+  expect counts(tab) == "×1 ×2 ×1 ×0" and text_of(tab, "#latitude") == "60°N → 69°N"
+}
+
+test "the pilot speaks up for an engine that only the stops need" {
+  setup = second_lap([standing(:mine, 65, 40), standing(:mine, 45, 200)])
+  tab = open_game(from: Setup { ..setup, deck: Deck { engines: 3, homes: 2, workshops: 1 } })
+  tab.press("t")
+  tab.click("Scrap engine")
+  expect text_of(tab, "dialog p") == "We'd be too slow for 1 of our stops."
 }
