@@ -1,12 +1,13 @@
-// What the pilot has to say. Danger comes first, then a chance that's passing, and then the next
-// step.
+// What the pilot has to say. Danger comes first, then a chance that's passing, then food that's
+// running out, and then the next step.
 import ./rules/game { Game }
 import ./rules/lookout
 import ./rules/outposts { Kind }
 import ./rules/planet
 import ./words
 
-pub data Advice { headline: Text, detail: Text, is_urgent: Bool = false }
+// `countdown` goes on from the headline.
+pub data Advice { headline: Text, countdown: Text = "", detail: Text, is_urgent: Bool = false }
 
 pub fn for_game(city: Game) -> Advice {
   if city.is_won() {
@@ -15,7 +16,7 @@ pub fn for_game(city: Game) -> Advice {
 
   if city.is_over() { return say("No answer", "The wheelhouse is empty.") }
   if danger(city) is some(urgent) { return Advice { ..urgent, is_urgent: true } }
-  chance(city) else next_step(city)
+  chance(city) else famine(city) else next_step(city)
 }
 
 fn say(headline: Str, detail: Str) -> Advice { Advice { headline, detail } }
@@ -67,6 +68,15 @@ fn chance(city: Game) -> Advice? {
 
 fn can_plant_on_deposit(city: Game, kind: Kind) -> Bool {
   city.is_worth_planting(kind) and city.planting_refusal(kind) is none
+}
+
+fn famine(city: Game) -> Advice? {
+  seconds = try lookout.seconds_of_food(city)
+  Advice {
+    headline: "Food runs out",
+    countdown: " in {seconds.with_noun("second", "seconds")}",
+    detail: "Steer for a seed bed, and plant more.",
+  }
 }
 
 fn next_step(city: Game) -> Advice {

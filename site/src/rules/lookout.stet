@@ -7,6 +7,7 @@ import ./planet { Zone, ticks_per_second }
 
 const ticks_foreseen = 15 * ticks_per_second
 
+const ticks_of_food_foreseen = 60 * ticks_per_second
 const ticks_between_marks = 8
 
 // What will become of an outpost when the city next passes it.
@@ -50,6 +51,17 @@ pub fn will_reach_twilight(game: Game) -> Bool {
   }
 
   false
+}
+
+// When the food will run out, if that's within a minute and the game lasts so long.
+pub fn seconds_of_food(game: Game) -> Int? {
+  var future = rolling(game)
+  for ticks in 1..=ticks_of_food_foreseen {
+    _ = future.advance()
+    if future.town.food == 0 { return ticks.ceil_div(ticks_per_second) }
+  }
+
+  none
 }
 
 // The whole of the next circuit. It's played out even if the city wouldn't live to finish it.

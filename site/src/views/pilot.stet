@@ -6,7 +6,8 @@ pub view Pilot() {
 
   <section class="panel pilot" class.urgent={@latest.is_urgent}>
     <h2>"Pilot"</h2>
-    <b role="status">{@latest.headline}</b>
+    // A screen reader gives the countdown once, and not again in every second.
+    <b role="status">{@latest.headline}<span aria-live="off">{@latest.countdown}</span></b>
     <p>{@latest.detail}</p>
   </section>
 }

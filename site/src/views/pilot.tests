@@ -1,5 +1,5 @@
 import test_tabs { wait }
-import ../helpers { Setup, open_game, text_of }
+import ../helpers { Setup, open_game, second_lap, standing, text_of }
 import ../rules/deck { Deck }
 import ../rules/helm { Helm }
 import ../rules/town { Town }
@@ -44,4 +44,17 @@ test "the pilot doesn't say to hold on when the city will freeze before it catch
 
   expect text_of(tab, ".pilot p")
     == "We need speed to spare. Build engines, or steer nearer the pole."
+}
+
+test "the pilot counts down the food, beacon or not, until he's let steer for the seed bed" {
+  (engines, beacons, next) = each((2, 0, "Food will run short"), (5, 1, "To the tropics"))
+  tab = open_game(from: Setup {
+    ..second_lap([standing(:seed_bed, 70, 40)]),
+    deck: Deck { engines, homes: 2, workshops: 1, beacons },
+    town: Town { people: 20, ore: 120, food: 10 },
+  })
+
+  expect text_of(tab, ".pilot b") == "Food runs out in 18 seconds"
+  tab.press("t")
+  expect text_of(tab, ".pilot b, .sighting > :last-child") == "{next} | ✓ on course"
 }
