@@ -23,7 +23,7 @@ main {
   --accent: #3a2f66;
   --muted-foreground: #b9b0d0;
   display: grid;
-  grid-template: "logbook stage works" minmax(0, 1fr) / clamp(250px, 21vw, 340px) minmax(0, 1fr) clamp(330px, 27vw, 460px);
+  grid-template: "logbook stage works" minmax(0, 1fr) / clamp(300px, 45vw - 232px, 540px) minmax(0, 1fr) clamp(330px, 27vw, 460px);
   gap: 16px;
   height: 100dvh;
   padding: 14px 16px;
@@ -35,13 +35,13 @@ p, dl, dd { margin: 0 }
 small { color: var(--muted-foreground); font-size: 12px }
 
 .logbook, .stage, .works { display: flex; flex-direction: column; gap: 10px; min-width: 0 }
-.logbook { grid-area: logbook; gap: 16px; overflow-y: auto }
+.logbook { grid-area: logbook; overflow-y: auto }
 .logbook footer { display: flex; justify-content: space-between; margin-top: auto }
 .works { grid-area: works; overflow-y: auto }
 .stage { position: relative; grid-area: stage; gap: 6px }
 
 .globe { flex: 1 1 0; width: 100%; min-height: 0; cursor: crosshair; touch-action: none }
-.chart { width: 100%; height: 104px; border-radius: 8px }
+.chart { flex: none; width: 100%; height: clamp(200px, 29dvh, 340px) }
 .portrait { flex: 1 0 130px; width: 100%; min-height: 0; max-height: clamp(210px, 17vw, 290px); border-radius: 12px }
 
 .panel { padding: 10px 12px; border: 1px solid var(--edge); border-radius: 12px; background: #1c1638b0 }

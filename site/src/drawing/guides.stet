@@ -8,7 +8,9 @@ import ./camera { Camera, Spot }
 import ./scene { Scene, degrees_north, degrees_west }
 import ./shapes { Pen }
 
-table course_color(zone: Zone) -> Str {
+pub const red_line_color = "#ff5d73"
+
+pub table course_color(zone: Zone) -> Str {
   :day      => "#e01e1e"
   :twilight => "#ffffff"
   :night    => "#35b6ff"
@@ -42,7 +44,7 @@ fn draw_speed_limit(pen: Pen, camera: Camera, scene: Scene) {
   limit = planet.red_line(scene.game.deck.top_speed())
   if limit == 0 { return }
   pen.set_line_dash([7, 6])
-  draw_belt(pen, camera, scene, degrees_north(limit), "#ff5d73")
+  draw_belt(pen, camera, scene, degrees_north(limit), red_line_color)
   pen.set_line_dash(List<Int>())
 }
 

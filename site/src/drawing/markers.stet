@@ -8,7 +8,7 @@ import ./camera { Camera, Spot }
 import ./scene { Harvest, Scene, degrees_north, degrees_west, seconds_at }
 import ./shapes { Pen, box, disc, polygon, ring }
 
-const backing = "#1b1433"
+pub const backing = "#1b1433"
 
 pub table color_of(kind: Kind) -> Str {
   :seed_bed => "#86efac"

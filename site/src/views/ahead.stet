@@ -26,8 +26,7 @@ pub view Ahead() {
         checked={session.current.is_following}
         on.change={session.set_following(checked)}
       />
-      "Follow the trail"
-      <kbd class="wide-only" aria-hidden="true">"T"</kbd>
+      <span>"Follow the trail " <kbd class="wide-only" aria-hidden="true">"T"</kbd></span>
     </label>
     if @sightings.is_empty() { <small>"Nothing is waiting for us. Plant something."</small> }
     <ul>

@@ -2,6 +2,7 @@ import test_tabs { BrowserTab, TestColor, css, wait }
 import ../helpers {
   Setup, open_game, open_save, second_lap, standing, stop_here, text_of, trail_of, trail_switch,
 }
+import ../rules/ground { Deposit, Place }
 import ../rules/helm { Helm }
 import ../rules/outposts { Outpost }
 
@@ -22,9 +23,53 @@ test "outposts are listed nearest first, and mapped where they lie" {
   tab = open_game(from: with_two_outposts())
   expect text_of(tab, ".sighting > *")
     == "Seed bed | 15 food | 70°N, 20° ahead | off course | Mine | 50 ore | 63°N, 155° ahead | ✓ on course"
+  expect map_color(tab, 63.0, 155.0) == gold
+}
+
+const gold = TestColor { r: 255, g: 209, b: 102, a: 255 }
+
+// The map is to the right of 32 pixels of labels, and has the city 25 degrees from its far edge.
+fn map_color(tab: BrowserTab, north: F64, ahead: F64, pixels_down: F64 = 0.0) -> TestColor {
   chart = tab.bounding_box(css(".chart"))
-  gold = TestColor { r: 255, g: 209, b: 102, a: 255 }
-  expect tab.color_at(css(".chart"), chart.width / 2.0, chart.height * 0.15) == gold
+  x = 32.0 + (chart.width - 32.0) * (335.0 - ahead).floor_mod(360.0) / 360.0
+  tab.color_at(css(".chart"), x, chart.height * (90.0 - north) / 180.0 + pixels_down)
+}
+
+fn is_white(color: TestColor) -> Bool { min(color.r, min(color.g, color.b)) > 200 }
+
+test "the map has the whole circuit's track, and a ring on just the stops" {
+  tab = open_game(from: second_lap([standing(:mine, 75, 200), standing(:mine, -20, 250)]))
+  wait(200ms)
+  expect [100.0, 300.0, 345.0].all(ahead => is_white(map_color(tab, 60.0, ahead)))
+  expect map_color(tab, -20.0, 250.0, pixels_down: 6.0).r > 150
+  tab.press("t")
+  tab.click(stop_here(2))
+  wait(200ms)
+  expect [100.0, 300.0, 345.0].all(ahead => is_white(map_color(tab, 75.0, ahead)))
+  expect not is_white(map_color(tab, 60.0, 100.0))
+  expect map_color(tab, -20.0, 250.0, pixels_down: 6.0).r < 100
+}
+
+test "the map is large, and has deposits, both red lines and the latitudes' labels" {
+  deposits = [
+    Deposit { favors: :mine, place: Place { longitude: 220_000, latitude: 150 } },
+    Deposit { favors: :seed_bed, place: Place { longitude: 260_000, latitude: -150 } },
+  ]
+  tab = open_game(from: Setup { deposits })
+  chart = tab.bounding_box(css(".chart"))
+  expect chart.width > 330.0 and chart.height > 220.0
+  (lode, spring) = (map_color(tab, 15.0, 220.0), map_color(tab, -15.0, 260.0))
+  expect lode.r > lode.b + 30 and spring.b > 100 and map_color(tab, -15.0, 220.0).r < 40
+  red = [57.0, 55.0, 53.0, -53.0, -55.0, -57.0].filter(north => {
+    [240.0, 243.0, 246.0].any(ahead => map_color(tab, north, ahead).r > 150)
+  })
+
+  expect red == [55.0, -55.0]
+  labeled = [60.0, 45.0, 30.0, 15.0, 0.0, -30.0, -60.0].filter(north => {
+    tab.color_at(css(".chart"), 14.0, chart.height * (90.0 - north) / 180.0).a > 0
+  })
+
+  expect labeled == [60.0, 30.0, 0.0, -30.0, -60.0]
 }
 
 test "pressing an outpost steers for it, and it gives what it has stored by then" {

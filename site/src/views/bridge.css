@@ -1,7 +1,7 @@
 .bridge {
   display: grid;
-  grid-template-columns: 3fr 2fr;
-  gap: 8px 20px;
+  grid-template-columns: 4fr 3fr;
+  gap: 8px 16px;
   align-items: start;
   width: min(100%, 680px);
   margin-inline: auto;
@@ -29,7 +29,7 @@
 .course input { display: block; width: 100%; height: 24px; min-height: 0; margin: 0 }
 .segmented, .timekeeping { display: flex; width: 100% }
 .timekeeping { gap: 6px }
-button { flex: 1 1 0; white-space: nowrap }
+button { flex: 1 1 0; padding-inline: 4px; white-space: nowrap }
 
 @media (width < 900px) {
   .bridge { grid-template-columns: 1fr }

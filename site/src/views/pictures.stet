@@ -42,7 +42,7 @@ fn paint(canvas: HTMLCanvasElement, subject: Subject, frame: Frame) {
   pen.clear_rect(0, 0, frame.width, frame.height)
   match subject {
     :planet => globe.draw(pen, frame.width, frame.height, frame.scene, @facets)
-    :circuit => chart.draw(pen, frame.width, frame.height, frame.scene)
+    :circuit => chart.draw(pen, frame.width, frame.height, frame.scene, session.forecast.track)
     :city => portrait.draw(pen, frame.width, frame.height, frame.scene)
   }
 }
@@ -51,7 +51,7 @@ pub view Chart() {
   <canvas
     class="chart"
     role="img"
-    aria-label="A map of every outpost"
+    aria-label="A map of every outpost and deposit, and of the track ahead"
     on.mount={await keep_painted(element, :circuit)}
   ></canvas>
 }
