@@ -27,7 +27,7 @@ test "opening the handbook pauses the game" {
   tab.press("p")
   expect tab.is_visible("Pause")
   tab.click("How to play")
-  expect tab.is_visible("Plant a seed bed")
+  expect tab.is_visible("Plant a seed bed") and tab.has_text(css("dialog"), "Choose your stops.")
   tab.click("Close")
   expect tab.is_visible("Play")
 }

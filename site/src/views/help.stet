@@ -48,6 +48,14 @@ view Handbook() {
       "a wreck, to collect it, and then it's gone. Miss it, and it waits another circuit."
     </p>
     <p>
+      <b>"Choose your stops. "</b>
+      "Mines and seed beds start as stops, and wrecks don't. Tick “Stop here” to change that, and the "
+      "map rings each one. With “Follow the trail” on, the pilot steers for the nearest stop that he "
+      "can reach without going inside the red lines. He leaves the throttle to you, and steering by "
+      "hand takes back the helm. A stop that's “too slow there” needs more engines, and one that's "
+      "“too sharp a turn” needs more room to turn."
+    </p>
+    <p>
       <b>"Light the beacon. "</b>
       "It needs 80 people to raise, and 72 seconds of twilight within 20° of the equator. If it makes "
       "you too slow, gain a lead, dive, and climb out before night falls. Or scrap workshops for engines."
