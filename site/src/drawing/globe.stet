@@ -18,9 +18,9 @@ pub fn draw(pen: Pen, width: F64, height: F64, scene: Scene, facets: [Facet]) {
   for deposit in scene.game.deposits { markers.draw_deposit(pen, camera, deposit) }
   if not scene.game.is_over() { guides.draw(pen, camera, scene) }
   markers.draw_outposts(pen, camera, scene)
-  if not scene.game.is_over() { guides.draw_captions(pen, camera, scene) }
   if scene.game.is_won() { draw_beams(pen, camera, scene) }
   draw_city(pen, camera, scene)
+  if not scene.game.is_over() { guides.draw_captions(pen, camera, scene) }
   markers.draw_harvests(pen, camera, scene)
 }
 

@@ -59,7 +59,10 @@ pub fn draw_captions(pen: Pen, camera: Camera, scene: Scene) {
   if limit == 0 { return }
   nearer = if scene.latitude < 0.0 { -limit } else { limit }
   spot = camera.spot(scene.longitude - 38.0, degrees_north(nearer))
-  caption(pen, Spot { ..spot, y: spot.y + 16.0 }, words.too_slow(speed, nearer), "#ffa3af")
+
+  // On a phone, the words would otherwise run off the right of the canvas.
+  x = min(spot.x, 2.0 * camera.x - 76.0)
+  caption(pen, Spot { ..spot, x, y: spot.y + 16.0 }, words.too_slow(speed, nearer), "#ffa3af")
 }
 
 fn draw_belt(pen: Pen, camera: Camera, scene: Scene, latitude: F64, color: Str) {
