@@ -13,7 +13,7 @@ const ticks_between_marks = 8
 // What will become of an outpost when the city next passes it.
 pub type Prospect = on_course | off_course | too_slow | too_sharp
 
-pub data Sighting { outpost: Outpost, degrees_ahead: Int, prospect: Prospect }
+pub data Sighting { outpost: Outpost, stored: Int, degrees_ahead: Int, prospect: Prospect }
 
 // There's a sighting for every outpost and wreck, nearest first.
 pub data Forecast { sightings: List<Sighting>, track: List<Helm> }
@@ -77,6 +77,7 @@ pub fn forecast(game: Game) -> Forecast {
 
   sightings = city.trail.standing.sorted_by(it => it.due).map(outpost => Sighting {
     outpost,
+    stored: outpost.stored(city.helm.tick),
     degrees_ahead: (outpost.due - city.helm.distance).ceil_div(planet.degree),
     prospect: if collected.has(outpost) { :on_course } else { why_missed(city, outpost) },
   })

@@ -41,11 +41,17 @@ pub fn course(helm: Helm, top_speed: Int, standing: [Outpost]) -> Latitude {
   claim is_allowed(result, helm.latitude, top_speed)
 
   allowed = Allowed(helm.latitude, top_speed)
-  next = standing
-    .filter(it => it.is_stop())
-    .sorted_by(it => (it.due, -it.latitude))
-    .first_where(it => would_collect(helm, top_speed, it, allowed.nearest(it.latitude)))
+  var next: Outpost? = none
+  for it in standing {
+    if not it.is_stop() or (next is some(best) and not comes_before(it, best)) { continue }
+    if would_collect(helm, top_speed, it, allowed.nearest(it.latitude)) { next = it }
+  }
+
   allowed.nearest(next?.latitude else helm.latitude)
+}
+
+fn comes_before(stop: Outpost, other: Outpost) -> Bool {
+  stop.due < other.due or (stop.due == other.due and stop.latitude > other.latitude)
 }
 
 // Its aim is out of reach of it, and the city won't collect it on the way out of slow ground.

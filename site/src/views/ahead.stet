@@ -54,7 +54,7 @@ view Row(sighting: Sighting) {
     >
       <b>{words.outpost(@outpost.kind)}</b>
       <span class={if @outpost.kind == :seed_bed { "food" } else { "ore" }}>
-        {words.goods(@outpost.kind, @outpost.stored(session.current.helm.tick))}
+        {words.goods(@outpost.kind, sighting.stored)}
       </span>
       <small>"{words.latitude(@outpost.latitude)}, {sighting.degrees_ahead}° ahead"</small>
       <small
