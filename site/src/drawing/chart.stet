@@ -57,7 +57,10 @@ fn draw_map(pen: Pen, sheet: Sheet, scene: Scene, track: [Helm]) {
     draw_track(pen, sheet, scene, track)
   }
 
-  for outpost in scene.game.trail.standing { draw_outpost(pen, sheet, outpost, scene.game.helm.tick) }
+  for outpost in scene.game.trail.standing {
+    draw_outpost(pen, sheet, outpost, scene.game.helm.tick)
+  }
+
   (x, y) = (sheet.across(scene.longitude), sheet.down(scene.latitude))
   shapes.polygon(pen, [(x - 6.0, y), (x + 6.0, y - 6.0), (x + 3.0, y), (x + 6.0, y + 6.0)], "white")
 }
@@ -143,5 +146,7 @@ fn draw_outpost(pen: Pen, sheet: Sheet, outpost: Outpost, tick: Int) {
   radius = 2.0 + F64(outpost.stored(tick)).sqrt() / 6.0
   disc(pen, x, y, radius + (if outpost.is_stop() { 4.5 } else { 1.0 }), markers.backing)
   disc(pen, x, y, radius, markers.color_of(outpost.kind))
-  if outpost.is_stop() { shapes.ring(pen, x, y, radius + 3.0, markers.color_of(outpost.kind), 1.5) }
+  if outpost.is_stop() {
+    shapes.ring(pen, x, y, radius + 3.0, markers.color_of(outpost.kind), 1.5)
+  }
 }

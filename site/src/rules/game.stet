@@ -277,6 +277,10 @@ pub fn Game.advance(edit self) -> List<Outpost> {
 
   if @is_over() { return [] }
   collected = pilot.roll(edit @helm, edit @trail, @deck.top_speed(), @is_following)
+  proof if @is_following {
+    pilot.only_climbs_out(old @helm, @deck.top_speed(), @helm.latitude)
+  }
+
   @town.dig(@digging())
   @town.eat()
   @unload(collected)
@@ -528,12 +532,9 @@ fn Game.pay_for(edit self, building: Building) {
 
   if @building_refusal(building) is some(refusal) { fail refusal }
   @town.ore -= @deck.price(building)
-  @refit(@deck.plus(building))
-}
+  @deck = @deck.plus(building)
 
-// The red lines move with the city's speed, so the course has to change along with the deck.
-fn Game.refit(edit self, changed: Deck) {
-  @deck = changed
+  // The red lines have moved, so the course has to be put right before a method can be called.
   if @is_following {
     @helm.course = pilot.course(@helm, @deck.top_speed(), @trail.standing)
   }
@@ -587,7 +588,11 @@ pub fn Game.scrap(edit self, building: Building) {
 
   if @scrapping_refusal(building) is some(refusal) { fail refusal }
   @town.ore += @deck.refund(building)
-  @refit(@deck.minus(building))
+  @deck = @deck.minus(building)
+  if @is_following {
+    @helm.course = pilot.course(@helm, @deck.top_speed(), @trail.standing)
+  }
+
   if building == :beacon { @charge = 0 }
 }
 

@@ -70,4 +70,9 @@ pub fn lowest_safe_latitude(speed: Int) -> Latitude? {
 
 // How far the dashed red lines are from the equator. It's 0 for a city that needs none, and the
 // edge of the ice for one that's too slow everywhere.
-pub fn red_line(speed: Int) -> Latitude { lowest_safe_latitude(speed) else max_latitude }
+pub fn red_line(speed: Int) -> Latitude {
+  claim result >= 0 and result % 10 == 0 and (result == 800 or dusk_speed(result) <= speed)
+  claim every nearer in 0..result { nearer % 10 != 0 or dusk_speed(nearer) > speed }
+
+  lowest_safe_latitude(speed) else max_latitude
+}
