@@ -111,6 +111,8 @@ pub fn Trail.collect(edit self, distance: Int, latitude: Latitude) -> List<Outpo
   for index, outpost in @standing {
     invariant reached.sum(it => it.crop) + left.sum(it => it.crop)
       == @standing[..index].sum(it => it.crop)
+
+    // The prover can do without this, but it says what `left` is.
     invariant are_left_behind(left, @standing[..index], distance, latitude)
 
     if outpost.is_reached(distance, latitude) {

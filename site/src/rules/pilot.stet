@@ -67,7 +67,6 @@ fn would_collect(helm: Helm, top_speed: Int, outpost: Outpost, aim: Latitude) ->
   var future = Helm { ..helm, course: aim, throttle: helm.rolling_throttle() }
   while future.distance < outpost.due and future.latitude != aim {
     decreases (future.latitude - aim).abs()
-    invariant future.course == aim and future.throttle != :halt
 
     future.advance(top_speed)
   }
