@@ -51,7 +51,7 @@ test "nothing moves behind a question, whatever keys are pressed" {
   tab.click("Play")
   tab.type("Course", "56")
   tab.click(button)
-  for key in ["down", "e", "h", "m", "3"] { tab.press(key) }
+  for key in ["down", "t", "e", "h", "m", "3"] { tab.press(key) }
   wait(3s)
   expect text_of(tab, "#latitude, #ore .amount") == "60°N → 56°N | 120"
   tab.click(refusal)

@@ -1,3 +1,4 @@
+import json
 import ../helpers { Setup, following, game_of, second_lap, standing }
 import ./deck { Deck }
 import ./game { Game }
@@ -102,4 +103,18 @@ test "an outpost that's just been planted is a stop to steer for" {
   play(edit city, 4)
   city.set_following(true)
   expect (city.helm.latitude, city.helm.course) == (700, 620)
+}
+
+test "a save in which the pilot is steering inside the red lines isn't used" {
+  saved = json.encode(following(three_in_a_row()))
+  expect json.try_decode<Game>(saved.replace(`"course":700`, `"course":550`)) is not none
+  expect json.try_decode<Game>(saved.replace(`"course":700`, `"course":549`)) is none
+}
+
+test "forty stops that weave from side to side are all collected in one circuit" {
+  mines =
+    List.filled_by(40, index => standing(:mine, 64 + (index % 14 - 7).abs() * 2, 9 * (index + 1)))
+  var city = following(second_lap(mines, latitude: 780))
+  play(edit city, 72)
+  expect city.trail.standing == [] and city.helm.lead() == 0
 }
