@@ -71,18 +71,27 @@ These are proved of the tick and the orders that the page calls, in site/src/rul
   digging and eating, ore and food grow by exactly what they had stored. A store fills evenly in 60
   seconds, and then stays full. No order collects anything.
 - **Planting leaves one empty outpost where the city is,** of the kind that was asked for, with that
-  ground's crop. It takes the price, and changes nothing else. A mine or a seed bed is refused just
-  when the game is over, ore is short, or another is too near.
+  ground's crop. It takes the price, and changes nothing else but the pilot's choice of course. A
+  mine or a seed bed is refused just when the game is over, ore is short, or another is too near.
 - **The planting switch never buys a mine at a loss,** or at a tie. Its step buys a mine on a lode
   just when it may be planted and its ripe yield is more than its price, and a seed bed on a spring
   whenever it may be planted. That the switch does nothing but take this step, in every tick while
   it's on, is only tested.
 - **What's left behind waits a full circuit.** The city never turns back. A new outpost is a whole
   circuit away. Missing one puts it off by another, and it keeps its place and its goods.
+- **The pilot never steers onto ground where the city is slower than dusk,** except poleward, out of
+  such ground. While he follows the trail, the course is always an allowed latitude.
+- **Following changes only the course.** The rules here hold with the switch on or off. Only the
+  player changes the throttle or the switch, and with the switch off, the course.
+- **The pilot steers for the nearest stop that he can make,** or the northern of two, and with none,
+  for the nearest allowed latitude. He chooses after each order and planting, on drawing level with
+  an outpost or a wreck, and at no other time. Working out which stops he can make is only tested.
 - **The pilot warns first.** An ordinary purchase that slows the city goes through only if the city
-  can still match dusk, both where it is and all along its course, and the pilot holds up no purchase
-  after which it could. A warning has the real speed, and a latitude on the course where dusk is
-  faster.
+  can still match dusk, both where it is and all along its course. He holds up a purchase just if
+  dusk would be faster somewhere on the course that's set, or if he's following the trail and counts
+  a stop that would be lost, and he never holds up an engine. A warning has each reason that applies:
+  the real speed, with a latitude on the course where dusk is faster, and that count. Counting the
+  stops is only tested.
 - **Overruling the pilot gets round nothing else.** Warned of or not, a purchase adds one building at
   its full price, and needs the same ore, plot and crew. Scrapping one gives half of its price back.
 - **Day burns and night freezes.** Each whole second outside twilight costs a life, and at most
@@ -106,11 +115,18 @@ only its clock plants, and session.stet proves that each mine it buys yields mor
 - They cover one game, and not the page's swapping it for another. So saving, reloading and sharing
   between tabs are only tested. A tab that was frozen catches up when it next tries to save, and
   drops the order that it was just given.
-- A save is checked as it's loaded. One with too few beds, an outpost behind the city or a number
-  beyond 10¹⁵, say, gives way to a new game. Telling the player is only tested, and hasn't been
-  tried with a real screen reader.
+- A save is checked as it's loaded. One with too few beds, an outpost behind the city, a pilot's
+  course that isn't allowed or a number beyond 10¹⁵, say, gives way to a new game. Telling the
+  player is only tested, and hasn't been tried with a real screen reader.
 - Overflow is checked at run time, and no claim covers a call that panics.
 - The page's claims assume that Stet's experimental runtime behaves as it's described.
+
+The forecast is only tested. It runs the same tick of travel as the game does, and thousands of
+generated journeys check that just the rows marked "✓ on course" are collected, that the others give
+the true reason, that the tracks are where the city goes, and that a warning counts the rows that then
+turn to "too slow there". They also compare the pilot with a slow one, in rules/following.tests. The
+countdowns are tested on examples. With 40 outposts, hurrying, the forecasts were measured at about
+2 ms a frame, and painting the globe takes far longer.
 
 Everything else is at most tested: what a question says, that the clock and the keys wait for its
 answer, how fast the clock runs, the figures and pictures that the page shows, the controls, the
@@ -124,8 +140,16 @@ that could take or spare a second.
 
 - Stores and outposts weigh nothing, so a harvest can't slow the city without warning.
 - An outpost is used up when it's collected. One that's missed keeps its goods.
-- Buying an engine draws no warning, even if the city is still too slow, since it can only help.
-  Scrapping one does, if the city would then be too slow.
+- Buying an engine draws no warning, even if the city is still too slow, or would hurry past a stop
+  that it was climbing toward. Scrapping one does, if the city would then be too slow.
+- The warning about dusk's speed goes by the course that's set, even if the pilot would choose
+  another after the purchase. Either warning turns a building's new speed red, and for a home, has
+  the pilot say "No speed to spare".
+- Pausing, hurrying, the planting switch and a refused order don't make the pilot choose again.
+- The rows and the map's track take in the whole circuit, even if the game would end first. A halted
+  city's track on the map is faint, and is where it would go if it kept pace.
+- Food that would outlast the game isn't counted down. "Food will run short", which looks two circuits
+  ahead, counts every seed bed, since there's still time to steer for one.
 - The player may overrule the pilot.
 - Steering north or south costs no speed.
 - The spacing between outposts is the only limit on a deposit, so two may stand on its opposite
@@ -133,12 +157,13 @@ that could take or spare a second.
 
 ## The code
 
-In site/src/, rules/ is the game, with no vars or views. session.stet holds the game in play and its
-clock, drawing/ paints the canvases, and views/ has the controls. The rules' spec functions repeat
-the game's prices and rates on purpose, so a change of balance has to be made in both places.
+In site/src/, rules/ is the game, with no vars or views. There, pilot.stet chooses the course, and
+lookout.stet makes the forecasts. session.stet holds the game in play and its clock, drawing/ paints
+the canvases, and views/ has the controls. The rules' spec functions repeat the game's prices and
+rates on purpose, so a change of balance has to be made in both places.
 
 It uses Stet's look, icons, dialog, tooltips and shortcuts. It leaves out extra/zoomable and
 extra/gestures, because the camera follows the city and a press has to steer at once; toasts, because
 harvests come every few seconds and are shown on the globe; tabs, because every panel has to be in
-view while the clock runs; and extra/data_table, because the next four outposts are buttons to steer
-by, and not a table.
+view while the clock runs; and extra/data_table, because the circuit ahead is a list of buttons to
+steer by, in one fixed order, with no columns to sort or filter.
