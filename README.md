@@ -21,7 +21,8 @@ It's written in Stet, whose pages are experimental. It has been tried only in Ch
   within 5° of one, or of a wreck, to collect it. The switch plants for you, on every spring, and on
   a lode as soon as the mine would yield more ore than it costs. The pilot points out the same ones.
   By hand, you can plant a mine that doesn't pay.
-- **Build** engines (E), homes (H), workshops (W), and at last the beacon (B).
+- **Build** engines (E), homes (H), workshops (W), and at last the beacon (B). One that you can't
+  afford yet is queued.
 - **Gain a lead** at full ahead, and spend it on a dive to richer ground, or on a halt to dig.
 - **Pause** (P) to think, since orders still work. "How to play" has the rest.
 
@@ -34,6 +35,23 @@ If the page opens on a save that it can't resume, it starts a new city, and the 
 that city sets out or you found another. Doing either in another tab counts too, once the new city
 has been saved, which takes a second. A reload may drop the message. Your quickest win and the
 planting switch's setting are kept.
+
+## Queuing a building
+
+If ore is all that a building lacks, its button and its key queue it. Nothing is paid or set aside, so
+planting and other purchases may still spend the ore.
+
+- One building is queued at a time. Queuing another replaces it, and buying another keeps it. Pressing
+  the queued one cancels it, even if there's ore enough by then, or the game is over.
+- It's bought in the first tick that leaves enough ore, before the planting switch spends any, and
+  never while the game is paused or over.
+- One that can't go ahead stays queued until it can, and its button says why.
+- **The pilot's warning holds it up too,** since he has to warn before a purchase that's too heavy.
+  Its new speed is red, and once there's ore enough it says "Queued · Too heavy", or "Queued · Would
+  cost a stop". No question interrupts the game. To overrule him, cancel it and press it again.
+- The forecasts don't foresee the purchase. A pilot who's following the trail chooses again after it,
+  but not after queuing or cancelling, which change nothing else.
+- The queue is saved with the city. Older saves and new cities have none.
 
 ## Following the trail
 
@@ -145,7 +163,8 @@ that could take or spare a second.
 - The warning about dusk's speed goes by the course that's set, even if the pilot would choose
   another after the purchase. Either warning turns a building's new speed red, and for a home, has
   the pilot say "No speed to spare".
-- Pausing, hurrying, the planting switch and a refused order don't make the pilot choose again.
+- Pausing, hurrying, the planting switch, queuing, cancelling and a refused order don't make the pilot
+  choose again.
 - The rows and the map's track take in the whole circuit, even if the game would end first. A halted
   city's track on the map is faint, and is where it would go if it kept pace.
 - Food that would outlast the game isn't counted down. "Food will run short", which looks two circuits
