@@ -16,6 +16,8 @@ pub table Building | weight: Int | first_price: Int | markup: Int {
   beacon           | 400         | 600              | 0
 }
 
+pub Building is Json
+
 pub type Count = Int where 0 <= it <= plots
 
 pub data Deck is Json { engines: Count, homes: Count, workshops: Count, beacons: Count = 0 }

@@ -42,6 +42,7 @@ pub type Game {
   pub readonly deposits: List<Deposit>,
   pub readonly charge: Int = 0,
   pub readonly is_following: Bool = false,
+  pub readonly queued: Building? = none,
 }
   claim 0 <= @charge <= full_charge
   claim @deck.engines >= 1 and @deck.beacons <= 1 and @deck.plots_used() <= deck.plots
@@ -62,7 +63,10 @@ pub type Game {
     @trail.standing == old @trail.standing
   }
   claim every pub method except [advance, scrap] { @town.ore <= old @town.ore }
-  claim every pub method except [build, build_despite_warning, scrap] { @deck == old @deck }
+  claim every pub method except [build, build_despite_warning, build_queued, scrap] {
+    @deck == old @deck
+  }
+  claim every pub method except [queue_or_cancel, build_queued] { @queued == old @queued }
   claim every pub method except [steer, set_following] { @is_following == old @is_following }
   claim every pub method except [set_throttle] { @helm.throttle == old @helm.throttle }
   claim every pub method except [steer] { @is_following or @helm.course == old @helm.course }
@@ -540,12 +544,71 @@ fn Game.pay_for(edit self, building: Building) {
   }
 }
 
+// Cancels the building if it's queued, and queues it if ore is all that it lacks. Returns whether
+// it did either.
+pub fn Game.queue_or_cancel(edit self, building: Building) -> Bool {
+  claim identical(self, Game { ..old self, queued: @queued })
+  claim if old @queued == building {
+    result and @queued is none
+  } else if is_eligible(old self, building) and not can_afford(old self, building) {
+    result and @queued == building
+  } else {
+    not result and @queued == old @queued
+  }
+
+  if @queued == building {
+    @queued = none
+  } else if @building_refusal(building) == :too_poor {
+    @queued = building
+  } else {
+    return false
+  }
+
+  true
+}
+
+// Returns whether it bought the queued building. This is no part of `advance`, or the forecasts
+// would foresee it.
+pub fn Game.build_queued(edit self) -> Bool {
+  // It goes ahead just when an ordinary purchase would, so it never overrules the pilot.
+  claim result
+    == (old @queued is some(building)
+      and may_build(old self, building)
+      and (building == :engine or is_harmless(old self, (old @deck).plus(building))))
+
+  // What's bought is what was queued, at its full price, and it can't be bought again.
+  claim if result {
+    old @queued is some(building) and has_bought(old self, self, building) and @queued is none
+  } else {
+    identical(self, old self)
+  }
+
+  // Nobody who looks away comes back to a city that the queue has made slower than dusk.
+  claim if @deck.top_speed() < old @deck.top_speed() {
+    @deck.top_speed() >= planet.dusk_speed(@helm.latitude)
+      and warning.keeps_up_all_the_way(@deck, @helm)
+  }
+
+  building = @queued else return false
+  @build(building) catch _ { return false }
+  @queued = none
+  true
+}
+
 spec fn may_build(game: Game, building: Building) -> Bool {
+  is_eligible(game, building) and can_afford(game, building)
+}
+
+// The building has all that it needs, apart from ore.
+spec fn is_eligible(game: Game, building: Building) -> Bool {
   Deck { engines, homes, workshops, beacons } = game.deck
   not game.is_over()
     and engines + homes + workshops + beacons < 24
-    and game.town.ore >= listed_price(building, number_of(building, game.deck))
     and (building != :beacon or (beacons == 0 and game.town.people >= 80))
+}
+
+spec fn can_afford(game: Game, building: Building) -> Bool {
+  game.town.ore >= listed_price(building, number_of(building, game.deck))
 }
 
 // There's one more of the building, and it has been paid for in full.

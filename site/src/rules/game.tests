@@ -203,3 +203,51 @@ test "whichever number in a save is made huge, a game that loads can be played" 
 }
 
 fn load(saved: Str) -> Game? { resumable(json.try_decode<Game>(saved)) }
+
+// It's 1 ore short of the building, which is queued.
+fn saving_for(building: Building, city: Game) -> Game {
+  var game = Game { ..city, town: Town { ..city.town, ore: city.deck.price(building) - 1 } }
+  expect game.queue_or_cancel(building) and game.queued == building
+  game
+}
+
+test "a queued building is bought once, as soon as there's ore for it" {
+  var game = saving_for(:engine, bare())
+  expect not game.build_queued()
+  game.town.ore = 40
+  expect game.build_queued() and game.town.ore == 0 and game.queued is none
+  game.town.ore = 9000
+  expect not game.build_queued() and game.deck.engines == 3
+}
+
+test "a building isn't queued if it lacks nothing, or lacks more than ore" {
+  var game = bare()
+  expect not game.queue_or_cancel(each(Building.engine, Building.beacon)) and game == bare()
+}
+
+test "a queued building waits for as long as the pilot would warn of it" {
+  var game = saving_for(:home, bare())
+  game.town.ore = 30
+  game.steer(560)
+  expect not game.build_queued() and game.queued == :home and game.town.ore == 30
+  game.steer(600)
+  expect game.build_queued() and game.deck.homes == 3
+}
+
+test "nothing is bought once the game is over, but the queue can be cancelled" {
+  var game = with_beacon(0)
+  game.deck.engines = 14
+  game = saving_for(:engine, game)
+  game.town.ore = 9000
+  _ = run(edit game, 10)
+  expect game.is_won() and not game.build_queued()
+  expect game.queue_or_cancel(:engine) and game.queued is none
+  expect not game.queue_or_cancel(:engine)
+}
+
+test "the queue is saved by name, and a save from before it has none" {
+  game = saving_for(:workshop, bare())
+  saved = json.encode(game)
+  expect load(saved) == game
+  expect load(saved.replace(`,"queued":"workshop"`, "")) == Game { ..game, queued: none }
+}
