@@ -41,7 +41,7 @@ var listener = shortcuts.Listener()
 pub fn press(event: KeyEvent) {
   order = @listener.press(event, @all) else return
 
-  // A key that's held down goes on steering, but doesn't go on spending.
+  // A key that's held down goes on steering, but doesn't go on spending, or cancel what it queued.
   if not event.repeat or order is :north | :south { obey(order) }
 }
 

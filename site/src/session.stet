@@ -88,6 +88,7 @@ fn play_tick() {
   tick = @current.helm.tick
   for outpost in collected { @recent_harvests.push(Harvest { outpost, tick }) }
   @recent_harvests.retain(harvest => tick - harvest.tick < 3 * planet.ticks_per_second)
+  if @current.build_queued() { sound.play(:built) }
   for kind in [Kind.mine, Kind.seed_bed] {
     if @plants_on_deposits and @current.plant_if_worthwhile(kind) { sound.play(:planted) }
   }
@@ -218,6 +219,7 @@ pub fn plant(kind: Kind) {
 pub action build(building: Building) {
   skip if running
 
+  if @current.queue_or_cancel(building) { return save() }
   @current.build(building) catch problem {
     // A refusal needs no reply, since the shipyard already says what's lacking.
     Warning(danger) = problem else return

@@ -1,7 +1,7 @@
 // The city's speed against dusk's, and the buildings that change it.
 import icons { Icon }
 import ../rules/deck { Building }
-import ../rules/game { DeckRefusal }
+import ../rules/game { DeckRefusal, Game }
 import ../rules/planet
 import ../session
 import ../words
@@ -29,6 +29,18 @@ table excuse(refusal: DeckRefusal) -> Str {
   :none_built     => "There's none to scrap"
   :last_engine    => "The last engine has to stay"
   :lived_in       => "People live there"
+}
+
+// What the queued building is waiting for.
+fn queue_status(city: Game, building: Building) -> Text {
+  match city.building_refusal(building) {
+    some(:too_poor) => "Queued · {city.deck.price(building) - city.town.ore} ore to go"
+    some(reason) => "Queued · {excuse(reason)}"
+    none => {
+      danger = city.building_warning(building) else return "Queued"
+      if danger.shortfall is none { "Queued · Would cost a stop" } else { "Queued · Too heavy" }
+    }
+  }
 }
 
 fn icon(building: Building) -> icons.Drawing {
@@ -76,23 +88,32 @@ view SpeedGauge() {
 view BuildButton(building: Building) {
   live carried = session.current.deck
   live refusal = session.current.building_refusal(building)
+  live is_barred = @refusal is some(reason) and reason != :too_poor
+  live is_queued = session.current.queued == building
 
   <button
     class="offer"
+    class.unaffordable={@refusal == :too_poor}
+    class.queued={@is_queued}
     aria-label="Build {building.name}"
-    disabled={@refusal is not none}
+    aria-describedby={if @is_queued { "queue-status" } else { none }}
+    disabled={@is_barred and not @is_queued}
     on.click={session.build(building)}
   >
     <Icon name={icon(building)}/>
     <b>"{title(building)} " <small>"×{@carried.count(building)}"</small></b>
     <span class="ore">"{@carried.price(building)} ore"</span>
-    <small>"{benefit(building)} · {building.weight} t"</small>
-    if @refusal is some(reason) and reason != :too_poor {
-      <small>{excuse(reason)}</small>
+    if @is_queued {
+      <small id="queue-status">{queue_status(session.current, building)}</small>
     } else {
+      <small>"{benefit(building)} · {building.weight} t"</small>
+    }
+    if not @is_barred {
       <small class.alarm={session.current.building_warning(building) is not none}>
         "→ {words.speed(@carried.plus(building).top_speed())}"
       </small>
+    } else if not @is_queued and @refusal is some(reason) {
+      <small>{excuse(reason)}</small>
     }
   </button>
 }

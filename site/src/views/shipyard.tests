@@ -18,7 +18,8 @@ test "an engine costs what it says, and gives the speed that it promised" {
   tab.click("Build workshop")
   tab.click("Build home")
   expect text_of(tab, ".stores dd") == "0 | +45 a circuit | 90 | −40 a circuit | 20 | 30 beds"
-  expect tab.is_disabled("Build engine") and tab.is_disabled("Build beacon")
+  expect tab.is_enabled("Build engine") and tab.is_disabled("Build beacon")
+  expect text_of(tab, ".unaffordable b") == "Engine ×3 | Home ×3 | Workshop ×2"
 }
 
 test "the pilot warns before a home that's too heavy, and nothing is bought unless overruled" {

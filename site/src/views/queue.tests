@@ -1,0 +1,174 @@
+// Queuing a building, as the player sees it.
+import test_tabs { BrowserTab, css, wait }
+import ../helpers { Setup, open_game, planting_switch, second_lap, standing, text_of }
+import ../rules/deck { Deck }
+import ../rules/ground { Deposit, Place }
+import ../rules/outposts { Outpost }
+import ../rules/town { Town }
+
+with test_tabs
+
+// It makes 33.4 km/h, and digs 1 ore every 2.4 seconds.
+fn with_ore(ore: Int, outposts: [Outpost] = []) -> Setup {
+  Setup {
+    ..second_lap(outposts),
+    deck: Deck { engines: 4, homes: 2, workshops: 1 },
+    town: Town { people: 20, ore, food: 90 },
+  }
+}
+
+// Each button that stands out as queued, and what it says.
+fn queued(tab: BrowserTab) -> Text { text_of(tab, ".queued b, #queue-status") }
+
+// The engines, homes, workshops and beacons, and then the ore.
+fn owned(tab: BrowserTab) -> Text { "{tab.texts(css(".listing b small")).join(" ")}, {ore(tab)}" }
+
+fn ore(tab: BrowserTab) -> Text { text_of(tab, "#ore .amount") }
+
+fn top_speed(tab: BrowserTab) -> Text { tab.texts(css("#speeds b"))[0] }
+
+fn play_for(tab: BrowserTab, time: Duration) {
+  tab.press("p")
+  wait(time)
+  tab.press("p")
+}
+
+test "a queued home counts down its ore, and is bought once" {
+  set_time_limit(120s)
+  tab = open_game(from: with_ore(28))
+  tab.click("Build home")
+  expect queued(tab) == "Home ×2 | Queued · 2 ore to go" and ore(tab) == "28"
+  expect tab.attribute("Build home", "aria-describedby") == "queue-status"
+  tab.click("Play")
+  wait(4s)
+  expect queued(tab) == "Home ×2 | Queued · 1 ore to go"
+  wait(2s)
+  expect owned(tab) == "×4 ×3 ×1 ×0, 0" and top_speed(tab) == "31.3 km/h" and queued(tab) == ""
+
+  // Hurrying makes this 90 seconds of play, by when there's ore for another.
+  tab.click("Hurry")
+  wait(28s)
+  expect owned(tab).starts_with("×4 ×3 ×1 ×0") and (ore(tab).to_int() else 0) >= 35
+}
+
+test "a home that's cancelled or replaced isn't bought" {
+  set_time_limit(120s)
+  (key, left) = each(("h", ""), ("w", "Workshop ×1 | Queued · 22 ore to go"))
+  tab = open_game(from: with_ore(28))
+  tab.press("h")
+  tab.press(key)
+  expect queued(tab) == left
+  play_for(tab, 6s)
+  expect owned(tab) == "×4 ×2 ×1 ×0, 30"
+}
+
+test "a key that's held down queues a home, and leaves it queued" {
+  tab = open_game(from: with_ore(28))
+  tab.key_down("h")
+  for _ in 0..3 {
+    tab.key_repeat("h")
+    expect queued(tab) == "Home ×2 | Queued · 2 ore to go"
+  }
+}
+
+test "no ore is set aside, and another purchase keeps the queue" {
+  tab = open_game(from: with_ore(45))
+  tab.press("e")
+  expect queued(tab) == "Engine ×4 | Queued · 15 ore to go"
+  tab.press("h")
+  expect owned(tab) == "×4 ×3 ×1 ×0, 15" and queued(tab) == "Engine ×4 | Queued · 45 ore to go"
+  tab.click("Plant mine")
+  expect ore(tab) == "9" and queued(tab) == "Engine ×4 | Queued · 51 ore to go"
+}
+
+test "nothing is bought while paused, and a press cancels it though there's ore enough" {
+  tab = open_game(from: with_ore(50))
+  tab.press("e")
+  tab.click("Scrap workshop")
+  wait(5s)
+  expect owned(tab) == "×4 ×2 ×0 ×0, 65" and queued(tab) == "Engine ×4 | Queued"
+  (is_cancelled, after, speed) =
+    each((false, "×5 ×2 ×0 ×0, 5", "40.9 km/h"), (true, "×4 ×2 ×0 ×0, 65", "37.8 km/h"))
+  if is_cancelled { tab.click("Build engine") }
+  play_for(tab, 1s)
+  expect owned(tab) == after and top_speed(tab) == speed and queued(tab) == ""
+}
+
+test "the queue has a tick's ore before the planting switch does" {
+  spring = Deposit { favors: :seed_bed, place: Place { longitude: 0, latitude: 600 } }
+  tab = open_game(from: Setup {
+    ..with_ore(0, outposts: [standing(:wreck, 60, 2)]),
+    deposits: [spring],
+  })
+
+  tab.click(planting_switch())
+  (is_queued, after, seed_beds) = each((true, "×4 ×3 ×1 ×0, 0", 0), (false, "×4 ×2 ×1 ×0, 24", 1))
+  if is_queued { tab.press("h") }
+  play_for(tab, 1s)
+  expect owned(tab) == after and tab.count(css(".sighting")) == seed_beds
+  expect text_of(tab, ".sighting").starts_with("Seed bed") == not is_queued
+}
+
+// It has one plot left.
+fn near_the_beacon(people: Int) -> Setup {
+  Setup {
+    ..second_lap([Outpost { ..standing(:wreck, 60, 10), crop: 100 }]),
+    deck: Deck { engines: 14, homes: 8, workshops: 1 },
+    town: Town { people, ore: 590, food: 900 },
+  }
+}
+
+test "a queued beacon waits for a plot" {
+  tab = open_game(from: near_the_beacon(80))
+  tab.press("b")
+  expect queued(tab) == "Beacon ×0 | Queued · 10 ore to go"
+  tab.click("Build home")
+  expect queued(tab) == "Beacon ×0 | Queued · No plot is free"
+  tab.click("Play")
+  wait(3s)
+  expect owned(tab) == "×14 ×9 ×1 ×0, 635"
+  tab.click("Scrap workshop")
+  wait(1s)
+  expect tab.has_text("Build beacon", "Raised") and top_speed(tab) == "31.6 km/h"
+  expect queued(tab) == ""
+}
+
+test "one that can't go ahead can be cancelled, but not queued again" {
+  tab = open_game(from: near_the_beacon(80))
+  for button in ["Build beacon", "Build home", "Build beacon"] { tab.click(button) }
+  expect queued(tab) == "" and tab.is_disabled("Build beacon")
+  tab.press("b")
+  expect queued(tab) == "" and tab.has_text("Build beacon", "No plot is free")
+}
+
+test "a beacon that lacks its crew isn't queued, and doesn't replace what is" {
+  tab = open_game(from: near_the_beacon(79))
+  tab.press("b")
+  expect queued(tab) == "" and tab.has_text("Build beacon", "Needs 80 people")
+  poor = open_game(from: with_ore(28), browser: "other")
+  for key in ["h", "b"] { poor.press(key) }
+  expect queued(poor) == "Home ×2 | Queued · 2 ore to go"
+}
+
+test "the forecast doesn't foresee a queued engine, and the pilot chooses again after it" {
+  tab = open_game(from: Setup {
+    ..with_ore(39, outposts: [standing(:mine, 45, 200)]),
+    deck: Deck { engines: 2, homes: 2, workshops: 1 },
+  })
+
+  for key in ["t", "e"] { tab.press(key) }
+  expect tab.value("Course") == "60" and text_of(tab, ".sighting > :last-child") == "too slow there"
+  play_for(tab, 3s)
+  expect owned(tab) == "×3 ×2 ×1 ×0, 0"
+  expect tab.value("Course") == "45" and text_of(tab, ".sighting > :last-child") == "✓ on course"
+}
+
+test "the queue survives a reload, but an older save and a new city have none" {
+  tab = open_game(from: with_ore(28))
+  expect queued(tab) == "" and ore(tab) == "28"
+  tab.press("h")
+  tab.reload()
+  expect queued(tab) == "Home ×2 | Queued · 2 ore to go"
+  for button in ["New city", "Abandon it"] { tab.click(button) }
+  expect queued(tab) == "" and ore(tab) == "120"
+}
