@@ -122,7 +122,7 @@ test "a tab that missed a quicker win doesn't save a slower one over it" {
 }
 
 // These are all the kinds of order that change what's saved.
-type Order = steer | follow | mark | halt | plant | build | overrule | scrap | abandon
+type Order = steer | follow | mark | halt | plant | build | enqueue | overrule | scrap | abandon
 
 fn give(tab: BrowserTab, order: Order) {
   match order {
@@ -132,14 +132,16 @@ fn give(tab: BrowserTab, order: Order) {
     :halt => tab.click("Halt and dig")
     :plant => tab.click("Plant mine")
     :build => tab.click("Build engine")
+    :enqueue => tab.click("Build workshop")
     :overrule => for button in ["Build home", "Build anyway"] { tab.click(button) }
     :scrap => tab.click("Scrap workshop")
     :abandon => for button in ["New city", "Abandon it"] { tab.click(button) }
   }
 }
 
-// The pilot would warn this city against another home.
+// The pilot would warn this city against another home, and it can't afford a workshop.
 const turning = Setup {
+  town: Town { people: 20, ore: 45, food: 90 },
   helm: helm.Helm { latitude: 600, course: 560 },
   trail: trail_of([Outpost { kind: :wreck, latitude: 0, due: 90_000, planted_at: 0, crop: 50 }]),
 }
@@ -200,7 +202,7 @@ test "every order reaches the other tabs at once, so that their next save can't 
   first = open_game(from: turning)
   second = open_tab("/")
   figures = "#latitude, #ore .amount, #speeds b, .segmented [aria-pressed=true], .sighting"
-    + ", .ahead label:has(:checked)"
+    + ", .ahead label:has(:checked), .queued"
   earlier = text_of(first, figures)
   give(second, each(Order.all))
   expect text_of(second, figures) != earlier
@@ -217,7 +219,12 @@ test "a question about abandoning one city can't be used to abandon another" {
 
 test "whichever button asks a question, another tab's save withdraws it" {
   set_time_limit(120s)
-  heavy = Setup { ..turning, deck: deck.Deck { engines: 5, homes: 3, workshops: 1, beacons: 1 } }
+  heavy = Setup {
+    ..turning,
+    town: Town { ..turning.town, ore: 120 },
+    deck: deck.Deck { engines: 5, homes: 3, workshops: 1, beacons: 1 },
+  }
+
   tab = open_game(from: heavy)
   var buttons: List<Text> = ["New city"], asked = 0
   for it in deck.Building.all { buttons += ["Build {it.name}", "Scrap {it.name}"] }

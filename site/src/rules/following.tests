@@ -8,10 +8,10 @@ import ./helm { Helm, Throttle }
 import ./lookout { Prospect }
 import ./outposts { Kind, Outpost }
 import ./planet { dusk_speed }
-import ./town { Town }
+import ./town { Amount, Town }
 
 // Outposts lie in a few bands and on a coarse grid, so that there are ties and near misses.
-fn scattered(seed: Int) -> Game {
+fn scattered(seed: Int, ore: Amount = 5000, people: Amount = 70) -> Game {
   var rng = random.new(seed)
   latitude = rng.between(-800, 800)
   outposts = List.filled_by(rng.between(0, 14), index => {
@@ -33,7 +33,7 @@ fn scattered(seed: Int) -> Game {
   game_of(Setup {
     helm: Helm { tick: 1800 + rng.between(-90, 90), distance: 360_000, latitude, course: latitude },
     deck: Deck { engines: rng.between(1, 9), homes: 8, workshops: rng.below(2) },
-    town: Town { people: 70, ore: 5000, food: rng.between(1, 300) },
+    town: Town { people, ore, food: rng.between(1, 300) },
     trail: trail_of(outposts),
   })
 }
@@ -185,4 +185,38 @@ test "a warning counts the rows that then turn to too slow there" (seed: u16, or
     if not is_obeyed(edit changed, order) { continue }
     expect too_slow_rows(changed).count(it => not earlier.has(it)) == (danger?.stops_lost else 0)
   }
+}
+
+test "a queued building changes no forecast until it's bought, just as it would be by hand" (
+  seed: u16,
+  is_following: Bool,
+  building: Building,
+  orders: Orders,
+) {
+  set_time_limit(120s)
+  var by_hand = scattered(seed, ore: 18, people: 80)
+  by_hand.set_following(is_following)
+  var queuing = copy by_hand
+  var is_wanted = queuing.queue_or_cancel(building)
+  expect is_wanted
+  for (order, ticks) in orders {
+    // The page would cancel the queued building, and not buy it.
+    if order == :build(building) { continue }
+    expect is_obeyed(edit queuing, order) == is_obeyed(edit by_hand, order)
+    expect lookout.seconds_of_food(queuing) == lookout.seconds_of_food(by_hand)
+    for _ in 0..ticks {
+      expect queuing.advance() == by_hand.advance()
+      if is_wanted and is_bought(edit by_hand, building) { is_wanted = false }
+      _ = queuing.build_queued()
+      expect (queuing.helm, queuing.deck, queuing.town)
+        == (by_hand.helm, by_hand.deck, by_hand.town)
+      expect (queuing.queued == building) == is_wanted
+    }
+  }
+}
+
+// This player holds off whenever the pilot warns.
+fn is_bought(edit city: Game, building: Building) -> Bool {
+  city.build(building) catch _ { return false }
+  true
 }

@@ -1,6 +1,7 @@
 // Queuing a building, as the player sees it.
-import test_tabs { BrowserTab, css, wait }
-import ../helpers { Setup, open_game, planting_switch, second_lap, standing, text_of }
+import json
+import test_tabs { BrowserTab, css, open_tab, wait }
+import ../helpers { Setup, open_game, planting_switch, second_lap, standing, stop_here, text_of }
 import ../rules/deck { Deck }
 import ../rules/ground { Deposit, Place }
 import ../rules/outposts { Outpost }
@@ -171,4 +172,80 @@ test "the queue survives a reload, but an older save and a new city have none" {
   expect queued(tab) == "Home ×2 | Queued · 2 ore to go"
   for button in ["New city", "Abandon it"] { tab.click(button) }
   expect queued(tab) == "" and ore(tab) == "120"
+}
+
+test "a queued home that's too heavy waits, with no question, until it's safe or overruled" {
+  set_time_limit(120s)
+  tab = open_game(from: with_ore(29))
+  tab.type("Course", "34")
+  tab.press("h")
+  expect queued(tab) == "Home ×2 | Queued · 1 ore to go"
+  expect text_of(tab, ".queued .alarm") == "→ 31.3 km/h"
+  play_for(tab, 3s)
+  expect queued(tab) == "Home ×2 | Queued · Too heavy" and text_of(tab, "dialog") == ""
+  expect owned(tab) == "×4 ×2 ×1 ×0, 30"
+  if each(false, true) {
+    tab.type("Course", "60")
+    expect queued(tab) == "Home ×2 | Queued"
+  } else {
+    for button in ["Build home", "Build home", "Build anyway"] { tab.click(button) }
+  }
+
+  play_for(tab, 600ms)
+  expect owned(tab) == "×4 ×3 ×1 ×0, 0" and queued(tab) == ""
+}
+
+test "a queued home waits while it would cost a stop" {
+  set_time_limit(120s)
+  tab = open_game(from: with_ore(29, outposts: [standing(:mine, 60, 90), standing(:mine, 30, 300)]))
+  for key in ["t", "h"] { tab.press(key) }
+  play_for(tab, 3s)
+  expect queued(tab) == "Home ×2 | Queued · Would cost a stop" and ore(tab) == "30"
+  tab.click(stop_here(2))
+  play_for(tab, 600ms)
+  expect owned(tab) == "×4 ×3 ×1 ×0, 0" and queued(tab) == ""
+}
+
+test "nothing is bought with the ore of the tick that ends the game" {
+  wreck = Outpost { ..standing(:wreck, 0, 1), crop: 500 }
+  tab = open_game(from: Setup {
+    ..second_lap([wreck], latitude: 0),
+    deck: Deck { engines: 18, homes: 2, workshops: 0, beacons: 1 },
+    charge: 1795,
+  })
+
+  tab.press("e")
+  play_for(tab, 1s)
+  expect owned(tab) == "×18 ×2 ×0 ×1, 620"
+  expect queued(tab) == "Engine ×18 | Queued · The journey is over"
+  tab.click("Build engine")
+  expect queued(tab) == "" and tab.is_disabled("Build engine")
+}
+
+// The wreck's ore comes in after a fifth of a second, and would pay for two homes.
+fn near_a_wreck() -> Setup {
+  with_ore(28, outposts: [Outpost { ..standing(:wreck, 60, 1), crop: 50 }])
+}
+
+test "a queued home is bought once, though two tabs race for it and both then reload" {
+  set_time_limit(120s)
+  tabs = [open_game(from: near_a_wreck()), open_tab("/")]
+  tabs[1].set_frame_rate(5)
+  tabs[0].press("h")
+  expect queued(tabs[1]) == "Home ×2 | Queued · 2 ore to go"
+  for tab in tabs { tab.click("Play") }
+  wait(1500ms)
+  for tab in tabs { tab.reload() }
+  play_for(tabs[1], 600ms)
+  expect tabs.all(tab => owned(tab) == "×4 ×3 ×1 ×0, 48" and queued(tab) == "")
+}
+
+test "a home that's cancelled in another tab stays cancelled, even if this one didn't hear" {
+  tab = open_game(from: near_a_wreck())
+  tab.press("h")
+  cancelled = json.encode(Setup { ..near_a_wreck(), town: Town { people: 20, ore: 27, food: 90 } })
+  tab.click("Play")
+  tab.store(:local, "journey", cancelled, is_heard: each(true, false))
+  wait(1200ms)
+  expect owned(tab) == "×4 ×2 ×1 ×0, 27" and queued(tab) == ""
 }
