@@ -28,6 +28,7 @@ test "opening the handbook pauses the game" {
   expect tab.is_visible("Pause")
   tab.click("How to play")
   expect tab.is_visible("Plant a seed bed") and tab.has_text(css("dialog"), "Choose your stops.")
+  expect tab.has_text(css("dialog"), "Queue a building.")
   tab.click("Close")
   expect tab.is_visible("Play")
 }

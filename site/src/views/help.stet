@@ -43,6 +43,12 @@ view Handbook() {
       "food. Each workshop adds as much ore again as they dig by hand."
     </p>
     <p>
+      <b>"Queue a building. "</b>
+      "Press one that you can't afford yet, and it's bought when the ore comes in. Press it again to "
+      "cancel, or queue another in its place. No ore is set aside. If it can't go ahead, or the pilot "
+      "would warn against it, it waits and says why. To overrule him, cancel it and press it again."
+    </p>
+    <p>
       <b>"Sow for the next circuit. "</b>
       "Mines yield triple on gold lodes, and seed beds on blue springs. Pass within 5° of one, or of "
       "a wreck, to collect it, and then it's gone. Miss it, and it waits another circuit."
