@@ -31,6 +31,9 @@
 .timekeeping { gap: 6px }
 button { flex: 1 1 0; padding-inline: 4px; white-space: nowrap }
 
+/* Hurry lights up while it's on, in a color that can't be taken for Play's. */
+.timekeeping [aria-pressed="true"] { background: var(--beacon); box-shadow: 0 0 16px #b4fff088; color: var(--ink); font-weight: 700 }
+
 @media (width < 900px) {
   .bridge { grid-template-columns: 1fr }
 }

@@ -24,6 +24,14 @@ test "hurrying covers three times the ground" {
   expect text_of(tab, "#latitude") == "78°N"
 }
 
+test "Hurry is marked as pressed just while it's on" {
+  tab = open_game()
+  for lit in ["Hurry", ""] {
+    tab.click("Hurry")
+    expect text_of(tab, ".timekeeping [aria-pressed=true]") == lit
+  }
+}
+
 test "halting loses ground, and full ahead gains it" {
   (throttle, outcome) = each(("Halt and dig", "behind dusk"), ("Full ahead", "ahead of dusk"))
   tab = open_game()
