@@ -35,6 +35,9 @@ claim before game.Game.scrap(_, building) {
 // Apart from the player's order, only the clock plants, and it has a claim about what it may buy.
 claim never uses game.Game.plant except [session.plant, session.play_tick]
 
+// Only the clock buys what's queued.
+claim never uses game.Game.build_queued except [session.play_tick]
+
 // A city that's still alive is abandoned only after a yes.
 claim before session.found_city() {
   dialog.confirm returned true or game.Game.is_over returned true

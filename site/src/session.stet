@@ -82,6 +82,11 @@ fn play_tick() {
     kind != :mine or city.crop_here(:mine) > city.outpost_price()
   }
 
+  // The queue has its turn once the tick's ore is in, and before the planting switch spends any.
+  claim Game.build_queued called
+  claim before Game.build_queued(_) { Game.advance called }
+  claim before Game.plant_if_worthwhile(_, _) { Game.build_queued called }
+
   @earlier_helm = @current.helm
   collected = @current.advance()
   if not collected.is_empty() { sound.play(:harvested) }

@@ -200,9 +200,9 @@ test "a queued building changes no forecast until it's bought, just as it would 
   var is_wanted = queuing.queue_or_cancel(building)
   expect is_wanted
   for (order, ticks) in orders {
-    // The page would cancel the queued building, and not buy it.
-    if order == :build(building) { continue }
-    expect is_obeyed(edit queuing, order) == is_obeyed(edit by_hand, order)
+    is_done = is_obeyed(edit by_hand, order)
+    expect is_obeyed(edit queuing, order) == is_done
+    if is_done and order == :build(building) { is_wanted = false }
     expect lookout.seconds_of_food(queuing) == lookout.seconds_of_food(by_hand)
     for _ in 0..ticks {
       expect queuing.advance() == by_hand.advance()

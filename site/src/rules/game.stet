@@ -66,7 +66,11 @@ pub type Game {
   claim every pub method except [build, build_despite_warning, build_queued, scrap] {
     @deck == old @deck
   }
-  claim every pub method except [queue_or_cancel, build_queued] { @queued == old @queued }
+  // Only the player queues a building, and it stays queued just until it's bought, in whatever way.
+  claim every pub method except [queue_or_cancel] {
+    is_bought = old @queued is some(it) and number_of(it, @deck) > number_of(it, old @deck)
+    if is_bought { @queued is none } else { @queued == old @queued }
+  }
   claim every pub method except [steer, set_following] { @is_following == old @is_following }
   claim every pub method except [set_throttle] { @helm.throttle == old @helm.throttle }
   claim every pub method except [steer] { @is_following or @helm.course == old @helm.course }
@@ -537,6 +541,7 @@ fn Game.pay_for(edit self, building: Building) {
   if @building_refusal(building) is some(refusal) { fail refusal }
   @town.ore -= @deck.price(building)
   @deck = @deck.plus(building)
+  if @queued == building { @queued = none }
 
   // The red lines have moved, so the course has to be put right before a method can be called.
   if @is_following {
@@ -591,7 +596,6 @@ pub fn Game.build_queued(edit self) -> Bool {
 
   building = @queued else return false
   @build(building) catch _ { return false }
-  @queued = none
   true
 }
 
