@@ -21,8 +21,8 @@ It's written in Stet, whose pages are experimental. It has been tried only in Ch
   within 5° of one, or of a wreck, to collect it. The switch plants for you, on every spring, and on
   a lode as soon as the mine would yield more ore than it costs. The pilot points out the same ones.
   By hand, you can plant a mine that doesn't pay.
-- **Build** engines (E), homes (H), workshops (W), and at last the beacon (B). One that you can't
-  afford yet is queued.
+- **Build** engines (E), homes (H), workshops (W), and at last the beacon (B). Press one that you
+  can't afford yet, which is drawn hollow, and it's queued.
 - **Gain a lead** at full ahead, and spend it on a dive to richer ground, or on a halt to dig.
 - **Pause** (P) to think, since orders still work. "How to play" has the rest.
 
@@ -64,8 +64,8 @@ with the switch off and the starting stops. While it's on:
   way if there are no red lines. A stop's aim is the allowed latitude nearest to it.
 - The course is the aim of the nearest stop that the city would collect by turning for it now, and
   the northern wins a tie. With no such stop, it's the allowed latitude nearest to the city.
-- The pilot chooses again after every order and planting, and on drawing level with an outpost or a
-  wreck. He never touches the throttle.
+- The pilot chooses again after every order, planting and queued purchase, and on drawing level with
+  an outpost or a wreck. He never touches the throttle.
 - A stop that won't be collected is "too slow there" if its aim is over 5° from it, and otherwise
   "too sharp a turn".
 - He warns before a purchase, or scrapping an engine, that would make stops newly "too slow there".
@@ -102,8 +102,9 @@ These are proved of the tick and the orders that the page calls, in site/src/rul
 - **Following changes only the course.** The rules here hold with the switch on or off. Only the
   player changes the throttle or the switch, and with the switch off, the course.
 - **The pilot steers for the nearest stop that he can make,** or the northern of two, and with none,
-  for the nearest allowed latitude. He chooses after each order and planting, on drawing level with
-  an outpost or a wreck, and at no other time. Working out which stops he can make is only tested.
+  for the nearest allowed latitude. He chooses after each purchase, planting and other order, apart
+  from queuing and cancelling, on drawing level with an outpost or a wreck, and at no other time.
+  Working out which stops he can make is only tested.
 - **The pilot warns first.** An ordinary purchase that slows the city goes through only if the city
   can still match dusk, both where it is and all along its course. He holds up a purchase just if
   dusk would be faster somewhere on the course that's set, or if he's following the trail and counts
@@ -112,6 +113,13 @@ These are proved of the tick and the orders that the page calls, in site/src/rul
   stops is only tested.
 - **Overruling the pilot gets round nothing else.** Warned of or not, a purchase adds one building at
   its full price, and needs the same ore, plot and crew. Scrapping one gives half of its price back.
+- **A queued building is bought at most once, at its full price,** and never after it's cancelled or
+  replaced. The queue's step buys what's queued just when an ordinary purchase would go through, so
+  never against the pilot's warning or once the game is over, and empties the queue. Otherwise, as
+  with nothing queued, it changes nothing.
+- **Queuing and cancelling change only the queue.** The queued building can always be cancelled, and
+  another is queued just if ore is all that it lacks. Nothing else changes the queue but buying that
+  building.
 - **Day burns and night freezes.** Each whole second outside twilight costs a life, and at most
   another one in 200 for each degree outside. In twilight, someone starves every three seconds if
   there's no food, or is born if there's a spare bed and food for all, and nobody else comes or goes.
@@ -122,6 +130,9 @@ Of the page itself, site/src/app.stet proves that it builds despite a warning on
 has said yes to that warning. Nor does it scrap the beacon without a yes, or an engine that the pilot
 says is needed. Nor does it found a new city in place of a living one. Apart from the Plant order,
 only its clock plants, and session.stet proves that each mine it buys yields more than it costs.
+Only the clock takes the queue's step, and it does so in every tick, after the city has moved and
+before the planting switch. That the clock stops for a pause, and that a press goes to the queue
+first, are only tested.
 
 ### Where the proofs stop
 
@@ -142,9 +153,10 @@ only its clock plants, and session.stet proves that each mine it buys yields mor
 The forecast is only tested. It runs the same tick of travel as the game does, and thousands of
 generated journeys check that just the rows marked "✓ on course" are collected, that the others give
 the true reason, that the tracks are where the city goes, and that a warning counts the rows that then
-turn to "too slow there". They also compare the pilot with a slow one, in rules/following.tests. The
-countdowns are tested on examples. With 40 outposts, hurrying, the forecasts were measured at about
-2 ms a frame, and painting the globe takes far longer.
+turn to "too slow there". They also compare the pilot with a slow one, in rules/following.tests, and
+a city that queues with one that buys by hand. The countdowns are tested on examples. With 40
+outposts, hurrying, the forecasts were measured at about 2 ms a frame, and painting the globe takes
+far longer.
 
 Everything else is at most tested: what a question says, that the clock and the keys wait for its
 answer, how fast the clock runs, the figures and pictures that the page shows, the controls, the
