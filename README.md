@@ -76,74 +76,80 @@ rows, choice of stop and food are judged as if it kept pace.
 
 ## The rules that it keeps
 
-These are proved of the tick and the orders that the page calls, in site/src/rules/game.stet.
+These are proved, in site/src/rules/game.stet, of each order and each tick. A tick is a 25th of a
+second of play. Some gaps apply to many of the rules, and are under "Where the proofs stop".
 
 - **Required speed follows from latitude.** Nearer the equator, dusk is never slower and the ground
   is never poorer.
 - **Actual speed follows from engines and weight.** Top speed is thrust over total weight, and every
-  building adds weight. Full ahead gives that speed, rounded down to a thousandth of a degree in each
-  tick, and no throttle gives more. A city that's slower than dusk loses ground in every tick. One
-  that's in twilight, fast enough and told to keep pace stays in twilight.
-- **Outposts yield once, and only when reached.** A tick collects all the outposts that the city has
-  drawn level with, within 5° of latitude, and no others. It removes them, and apart from that tick's
-  digging and eating, ore and food grow by exactly what they had stored. A store fills evenly in 60
-  seconds, and then stays full. No order collects anything.
+  building adds weight. Full ahead gives that speed, rounded down, and no throttle gives more. A city
+  that's slower than dusk loses ground in every tick. One that's in twilight, fast enough and told to
+  keep pace stays in twilight.
+- **Outposts yield once, and only when reached.** The city collects each outpost that it draws level
+  with, if it's within 5° of latitude, and no others. It gains exactly what was stored, and the
+  outpost is gone. A store fills evenly in 60 seconds, and then stays full. No order collects
+  anything.
 - **Planting leaves one empty outpost where the city is,** of the kind that was asked for, with that
-  ground's crop. It takes the price, and changes nothing else but the pilot's choice of course. A
-  mine or a seed bed is refused just when the game is over, ore is short, or another is too near.
-- **The planting switch never buys a mine at a loss,** or at a tie. Its step buys a mine on a lode
-  just when it may be planted and its ripe yield is more than its price, and a seed bed on a spring
-  whenever it may be planted. That the switch does nothing but take this step, in every tick while
-  it's on, is only tested.
+  ground's crop. It takes the price, and changes nothing else but the pilot's choice of course. It's
+  refused just when the game is over, ore is short, or another outpost is too near.
+- **The planting switch buys a mine only if its ripe yield is more than its price.** It plants every
+  such mine that it may on a lode, and every seed bed that it may on a spring. It doesn't ask whether
+  the city will get back to collect them.
 - **What's left behind waits a full circuit.** The city never turns back. A new outpost is a whole
   circuit away. Missing one puts it off by another, and it keeps its place and its goods.
 - **The pilot never steers onto ground where the city is slower than dusk,** except poleward, out of
   such ground. While he follows the trail, the course is always an allowed latitude.
-- **Following changes only the course.** The rules here hold with the switch on or off. Only the
-  player changes the throttle or the switch, and with the switch off, the course.
-- **The pilot steers for the nearest stop that he can make,** or the northern of two, and with none,
-  for the nearest allowed latitude. He chooses after each purchase, planting and other order, apart
-  from queuing and cancelling, on drawing level with an outpost or a wreck, and at no other time.
-  Working out which stops he can make is only tested.
-- **The pilot warns first.** An ordinary purchase that slows the city goes through only if the city
-  can still match dusk, both where it is and all along its course. He holds up a purchase just if
-  dusk would be faster somewhere on the course that's set, or if he's following the trail and counts
-  a stop that would be lost, and he never holds up an engine. A warning has each reason that applies:
-  the real speed, with a latitude on the course where dusk is faster, and that count. Counting the
-  stops is only tested.
+- **Following changes only the course.** All these rules hold with "Follow the trail" on or off. The
+  pilot never touches the throttle or that switch, and with it off, he leaves the course alone.
+- **The pilot steers for the nearest stop that he can make,** and the northern wins a tie. With no
+  such stop, he steers for the nearest allowed latitude. He chooses again on drawing level with an
+  outpost or a wreck, and after each purchase, planting or other order, apart from queuing and
+  cancelling. In between, he holds his course.
+- **The pilot warns first.** He holds up a purchase if dusk would then be faster than the city,
+  where it is or anywhere on the course that's set. While he follows the trail, he also holds up one
+  that would cost a stop. He holds up nothing else, and never an engine. His warning has each reason
+  that applies, with the true speed. He doesn't ask whether a city that's already in the night would
+  still get out in time.
 - **Overruling the pilot gets round nothing else.** Warned of or not, a purchase adds one building at
   its full price, and needs the same ore, plot and crew. Scrapping one gives half of its price back.
 - **A queued building is bought at most once, at its full price,** and never after it's cancelled or
-  replaced. The queue's step buys what's queued just when an ordinary purchase would go through, so
-  never against the pilot's warning or once the game is over, and empties the queue. Otherwise, as
-  with nothing queued, it changes nothing.
-- **Queuing and cancelling change only the queue.** The queued building can always be cancelled, and
-  another is queued just if ore is all that it lacks. Nothing else changes the queue but buying that
-  building.
-- **Day burns and night freezes.** Each whole second outside twilight costs a life, and at most
-  another one in 200 for each degree outside. In twilight, someone starves every three seconds if
-  there's no food, or is born if there's a spare bed and food for all, and nobody else comes or goes.
-- Everyone has a bed, and the city has an engine and at most 24 buildings. The beacon charges just
-  while living people carry it through the twilight of the tropics.
+  replaced. It's bought just when an ordinary purchase would go through, so never against the pilot's
+  warning, or once the game is over. Until then, the queue changes nothing.
+- **Queuing and cancelling change only the queue.** A building can be queued just when ore is all
+  that it lacks, and can always be cancelled. It stays queued until it's bought, cancelled or
+  replaced.
+- **Day burns and night freezes.** Each second outside twilight costs a life. On top of that, it
+  costs at most one person in 200 for each degree outside.
+- **In twilight, people come and go one at a time,** every three seconds. One starves if there's no
+  food, and one is born if there's a spare bed and food for all.
+- **Everyone has a bed,** and the city has an engine and at most 24 buildings.
+- **The beacon charges just while living people carry it through the twilight of the tropics.**
 
-Of the page itself, site/src/app.stet proves that it builds despite a warning only once the player
-has said yes to that warning. Nor does it scrap the beacon without a yes, or an engine that the pilot
-says is needed. Nor does it found a new city in place of a living one. Apart from the Plant order,
-only its clock plants, and session.stet proves that each mine it buys yields more than it costs.
-Only the clock takes the queue's step, and it does so in every tick, after the city has moved and
-before the planting switch. That the clock stops for a pause, and that a press goes to the queue
-first, are only tested.
+These are proved of the page, in site/src/app.stet and session.stet.
+
+- **It builds against the pilot's warning only after a yes** to that warning.
+- **It needs a yes to scrap the beacon,** or an engine that the pilot says is needed.
+- **"New city" needs a yes to abandon a game that's still going.** That nothing else on the page
+  throws a city away is at most tested.
+- **In each tick that it plays, the city moves first, the queue buys next, and the planting switch
+  comes last.** Nothing else buys from the queue, and nothing else plants but the Plant order.
 
 ### Where the proofs stop
 
-- They take three measures from the code, which are tested against real trigonometry: dusk's speed
-  (within 0.2 km/h at every latitude), the ground's richness (within 2 points at every latitude), and
-  whether two places are near (within 3% on a flat local map, at sample places up to 67°). Nearness
-  decides whether an outpost is crowded, or on a deposit. On the sphere, the 12° between outposts
-  can be from 10° to 14° near a pole.
-- They cover one game, and not the page's swapping it for another. So saving, reloading and sharing
-  between tabs are only tested. A tab that was frozen catches up when it next tries to save, and
-  drops the order that it was just given.
+- They say what an order or a tick does, and not when one happens. So these are at most tested: that
+  a press gives the right order, such as to queue and not to buy; that the page gives no order by
+  itself; that nothing moves or is bought from the queue during a pause; and that the planting switch
+  acts in every tick while it's on, and never while it's off.
+- Which outposts count as stops, which of them the pilot can make, and how many a purchase would
+  cost are only tested.
+- Three measures are only tested, against real trigonometry: dusk's speed (within 0.2 km/h at every
+  latitude), the ground's richness (within 2 points at every latitude), and whether two places are
+  near (within 3% on a flat local map, at sample places up to 67°). Nearness decides whether an
+  outpost is crowded, or on a deposit. On the sphere, the 12° between outposts can be from 10° to 14°
+  near a pole.
+- The proofs cover one game, and not the page's swapping it for another. So saving, reloading and
+  sharing between tabs are only tested. A tab that was frozen catches up when it next tries to save,
+  and drops the order that it was just given.
 - A save is checked as it's loaded. One with too few beds, an outpost behind the city, a pilot's
   course that isn't allowed or a number beyond 10¹⁵, say, gives way to a new game. Telling the
   player is only tested, and hasn't been tried with a real screen reader.
