@@ -64,3 +64,58 @@ Each was seen, and could hurt a player, though no rule forbids it.
   move down before letting go. The course became 19°N, while the question still spoke of 55°N.
 - **A killed browser lost 48 of the 49 seconds played,** as README.md warns that it may. And a tab
   that missed another's save drops its next order without a word.
+
+## 2027-01-08, of 0b6ffbd
+
+A second look at the same code, where the review above didn't go. Two more bugs, both in what isn't
+proved. No proved rule was seen to fail.
+
+**Tried,** on the built page in Chromium, with no fault found but those below:
+
+- Six whole games on new planets, played by a script through the page's controls on a faster clock.
+  Four won, one of them in the southern tropics. At 2,303 moments with the beacon aboard, its charge
+  and the countdowns to day and night matched a separate model, which didn't stop at a win, and so
+  doesn't clear bug 2 above. The quickest win was right after each game.
+- Saves that were made by building and playing 31df86f, 162f01a and 6d3c3d8, and a tab of the last of
+  those left open beside a new one. Storage that's blocked, or cleared in mid-game, and the Back button.
+- Keys after pressing each kind of control, Caps Lock, Ctrl, holding Enter on a button, and a burst of
+  keys as a question opens. A drag that ends off the globe, a press behind a dialog, and tooltips.
+- Which notes are played for a harvest, a queued purchase and the alarm. Nobody listened to them.
+- Short windows, a phone on its side, and touch. Touch was Chromium's emulation, and not a real phone.
+
+Inputs start from the same city as above. The phone's screen is 390×664.
+
+### Bugs, worst first
+
+1. **On a phone, scrolling the page can steer the city into the night.**
+   - Input: follow the trail to a mine at 60°N, 200° ahead, and play. Put a finger on the middle of
+     the course slider, which runs across the screen just under the globe, and swipe straight up to
+     scroll toward the shipyard.
+   - Right: the page scrolls and nothing else changes, as when the swipe starts on "Keep pace" or the
+     twilight gauge. The player gave no order.
+   - Seen: the page scrolls, the course becomes 0°, and "Follow the trail" goes off. Left alone,
+     everyone is dead in a little over half a minute.
+2. **The pilot tells a city at "58°N" that it needs a latitude of 58°.** This is only words.
+   - Input: put a mine at 57.6°N, 200° ahead, press T, and play for 2 seconds. The helm says "58°N".
+     Press H.
+   - Right: a warning that agrees with itself and the helm, and shows that the city has to move.
+   - Seen: "We'd make 21.1 km/h, and dusk makes 21.4 km/h at 58°N. To keep up, we need more engines or
+     a latitude of 58° or higher." Build it anyway with the switch off, and he goes on asking for 58°
+     while the helm says "58°N" and the city falls behind.
+   - The rows do it too. Following the trail to mines at 49.6°N and 50°N, both say "50°N", but one is
+     "too slow there" and the other is "✓ on course".
+
+### For the owner to decide
+
+Each was seen, and could hurt a player, though no rule forbids it.
+
+- **Hurry stays on through a famine,** though night and day switch it off. With 12 food and Hurry on,
+  "Food runs out in 22 seconds" lasted 7, and everyone had starved 20 seconds after that. Should
+  hunger stop the hurrying too?
+- **On a phone, a swipe on the globe steers, and doesn't scroll.** The globe is over half of the first
+  screen, and "Set out" is below the edge, so a newcomer's first swipe changed the course to 71°N.
+  With the page at its top, "Pause" and the pilot's warnings are below the edge too. Should they stay
+  in view?
+- **A late Space wipes the ending.** Press "Play" just before a win, and then Space to pause, a moment
+  too late. "Found another city" has taken the focus, so the won city is replaced, with no question.
+  The quickest win is saved separately. Should the ending wait a moment before it takes keys?
