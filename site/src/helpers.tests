@@ -56,13 +56,23 @@ pub fn open_game(from: Setup = Setup {}, browser: Str = "tab") -> BrowserTab {
   open_save(json.encode(from), browser: browser)
 }
 
-// Few frames keep the tests quick. The game still plays every tick.
 pub fn open_save(saved: Str?, browser: Str = "tab") -> BrowserTab {
-  tab = open_blank_tab(browser: browser)
+  visit_with_save(open_blank_tab(browser: browser), saved)
+}
+
+// Few frames keep the tests quick. The game still plays every tick.
+fn visit_with_save(tab: BrowserTab, saved: Str?) -> BrowserTab {
   tab.store(:local, "journey", saved)
   tab.visit("/")
   tab.set_frame_rate(5)
   tab
+}
+
+pub fn open_on_phone(from: Setup) -> BrowserTab {
+  tab = open_blank_tab()
+  tab.add_touch_screen()
+  tab.resize(390, 664)
+  visit_with_save(tab, json.encode(from))
 }
 
 pub fn text_of(tab: BrowserTab, selector: Str) -> Text { tab.texts(css(selector)).join(" | ") }
