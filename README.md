@@ -26,6 +26,8 @@ It's written in Stet, whose pages are experimental. It has been tried only in Ch
 - **Gain a lead** at full ahead, and spend it on a dive to richer ground, or on a halt to dig.
 - **Pause** (P) to think, since orders still work. "How to play" has the rest.
 
+When a press makes its button go away, a second press at that spot within half a second does nothing.
+
 The game is saved in the browser after each order, and every second. Tabs share one game, and an
 order in one pauses the others. Of two windows whose clocks both run, the first to save pauses the
 other, which loses up to a second of travel. Saves are in the browser's local storage, so a browser

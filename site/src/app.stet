@@ -9,6 +9,7 @@ import ./session
 import ./sound
 import ./views/ahead { Ahead }
 import ./views/bridge { Bridge }
+import ./views/double_press
 import ./views/help { Help }
 import ./views/pictures { Globe, Portrait }
 import ./views/pilot { Pilot }
@@ -46,7 +47,7 @@ claim before session.found_city() {
 claim never uses session.take_up except [session.found_city, session.follow_other_tab]
 
 view Page() {
-  <main class="dark" on.keydown={commands.press(event)}>
+  <main class="dark" on.mount={double_press.listen()} on.keydown={commands.press(event)}>
     <div class="logbook">
       <h1>"The City Follows Dusk"</h1>
       <Pilot/>

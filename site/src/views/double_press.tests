@@ -155,3 +155,22 @@ test "a quick press elsewhere counts, and so do the keys" {
   press_at(tab, x, y - 25.0)
   expect tab.value("Course") != "80"
 }
+
+test "a quick press counts if it's only scrolling that took the first button away" {
+  tab = on_phone_with_answers_over("Plant mine")
+  (x, y) = middle(tab, "Plant mine")
+  press_at(tab, x, y)
+  tab.scroll_by(css("main"), 0.0, middle(tab, "Build engine").1 - y)
+  press_at(tab, x, y)
+  expect city(tab).starts_with("×3 ×2 ×1 ×0, 72 ore")
+}
+
+test "a double click beside How to play closes it, and doesn't steer" {
+  tab = open_game()
+  tab.resize(1920, 1400)
+  (x, y) = middle(tab, css(".globe"))
+  tab.click("How to play")
+  help = tab.bounding_box(css("dialog"))
+  for _ in 0..2 { press_at(tab, x, help.y - 5.0) }
+  expect tab.count(css("dialog")) == 0 and tab.value("Course") == "60"
+}
