@@ -15,7 +15,8 @@ It's written in Stet, whose pages are experimental. It has been tried only in Ch
 ## Playing
 
 - **Steer** by pressing the globe, or with ↑ and ↓. Between the dashed red lines, dusk is faster
-  than you.
+  than you. With a finger, tap the globe or the slider, or drag sideways. A swipe up or down only
+  scrolls.
 - **Follow the trail** (T), and the pilot steers from stop to stop. Tick "Stop here" to choose them.
 - **Plant** mines (M) on gold lodes and seed beds (S) on blue springs, where they yield triple. Pass
   within 5° of one, or of a wreck, to collect it. The switch plants for you, on every spring, and on

@@ -40,7 +40,7 @@ small { color: var(--muted-foreground); font-size: 12px }
 .works { grid-area: works; overflow-y: auto }
 .stage { position: relative; grid-area: stage; gap: 6px }
 
-.globe { flex: 1 1 0; width: 100%; min-height: 0; cursor: crosshair; touch-action: none }
+.globe { flex: 1 1 0; width: 100%; min-height: 0; cursor: crosshair; touch-action: pan-y pinch-zoom }
 .chart { flex: none; width: 100%; height: clamp(200px, 29dvh, 340px) }
 .portrait { flex: 1 0 130px; width: 100%; min-height: 0; max-height: clamp(210px, 17vw, 290px); border-radius: 12px }
 

@@ -10,6 +10,7 @@ import ./sound
 import ./views/ahead { Ahead }
 import ./views/bridge { Bridge }
 import ./views/double_press
+import ./views/finger
 import ./views/help { Help }
 import ./views/pictures { Globe, Portrait }
 import ./views/pilot { Pilot }
@@ -46,8 +47,14 @@ claim before session.found_city() {
 
 claim never uses session.take_up except [session.found_city, session.follow_other_tab]
 
+// A press is judged as a double one first, since what a finger means depends on that.
+task watch_presses {
+  double_press.listen()
+  finger.listen()
+}
+
 view Page() {
-  <main class="dark" on.mount={double_press.listen()} on.keydown={commands.press(event)}>
+  <main class="dark" on.keydown={commands.press(event)}>
     <div class="logbook">
       <h1>"The City Follows Dusk"</h1>
       <Pilot/>

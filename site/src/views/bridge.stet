@@ -4,6 +4,7 @@ import ../rules/helm { Throttle }
 import ../rules/planet
 import ../session
 import ../words
+import ./finger
 
 table throttle_label(throttle: Throttle) -> Str {
   :full_ahead => "Full ahead"
@@ -69,7 +70,7 @@ view Course() {
       min="-80"
       max="80"
       value={words.whole_degrees(@helm.course)}
-      on.input={session.steer_to(value)}
+      on.input={finger.steer_to(value)}
     />
   </div>
 }

@@ -11,12 +11,11 @@ const finger_reach = 30.0
 data Press { button: Element, x: F64, y: F64, time: MonotonicTime }
 
 var first_press: Press? = none
-var is_dropping = false
+pub var is_dropping = false
 
 // The window hears each event before any control does, even one that's in a dialog.
 pub fn listen() {
   window.on_pointerdown(event => begin_press(event), capture: true)
-  window.on_touchstart(event => drop_if_second(event), capture: true, passive: false)
   window.on_mousedown(event => drop_if_second(event), capture: true)
   window.on_click(event => end_press(event), capture: true)
 }
@@ -39,7 +38,7 @@ fn begin_press(event: browser.PointerEvent) {
 fn drop_if_second(event: Event) {
   if not @is_dropping { return }
   event.prevent_default()
-  event.stop_immediate_propagation()
+  event.stop_propagation()
 }
 
 fn end_press(event: MouseEvent) {

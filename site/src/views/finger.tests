@@ -1,5 +1,5 @@
 // Steering and scrolling on a touch screen.
-import test_tabs { BrowserTab, css, wait }
+import test_tabs { BrowserTab, css }
 import ../helpers { open_on_phone, second_lap, standing, text_of, trail_switch }
 
 with test_tabs
@@ -73,12 +73,11 @@ fn swipes() -> List<List<(F64, F64)>> {
 test "wherever a swipe up or down starts, and however it wanders, it scrolls and gives no order" {
   set_time_limit(120s)
   tab = following_on_phone()
-  target = each(css(".globe"), "Course", "Halt and dig", "Plant mine", trail_switch())
+  target = each(css(".globe"), "Course", "Halt and dig", "Plant mine", "Build home")
   saved = tab.stored(:local, "journey")
   for path in swipes() {
     // This leaves room to scroll either way.
-    tab.scroll_by(css("main"), 0.0, tab.bounding_box(target).y - 50.0)
-    wait(1s)
+    tab.scroll_by(css("main"), 0.0, tab.bounding_box(target).y - 80.0)
     start = tab.bounding_box(target)
     (x, y) = (0.4 * start.width, 0.5 * start.height)
     tab.finger_down(target, x, y)
@@ -96,6 +95,7 @@ test "wherever a swipe up or down starts, and however it wanders, it scrolls and
 }
 
 test "an interrupted touch gives no order, and nor do two fingers, and the keys steer afterward" {
+  set_time_limit(120s)
   tab = following_on_phone()
   target = each("Course", css(".globe"))
   y = tab.bounding_box(target).height / 2.0

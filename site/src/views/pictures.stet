@@ -7,6 +7,7 @@ import ../drawing/portrait
 import ../drawing/scene { Scene }
 import ../drawing/terrain
 import ../session
+import ./finger
 
 type Subject = planet | city | circuit
 
@@ -68,7 +69,7 @@ pub view Portrait() {
 fn steer_by(event: PointerEvent) {
   camera = Camera(event.width, event.height, session.moment.longitude, session.moment.latitude)
   latitude = camera.latitude_under(event.x, event.y) else return
-  session.steer_to(latitude.round().to_int_clamped(-90, 90))
+  finger.steer_to(latitude.round().to_int_clamped(-90, 90))
 }
 
 pub view Globe() {
