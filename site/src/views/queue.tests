@@ -4,6 +4,7 @@ import test_tabs { BrowserTab, css, open_tab, wait }
 import ../helpers { Setup, open_game, planting_switch, second_lap, standing, stop_here, text_of }
 import ../rules/deck { Deck }
 import ../rules/ground { Deposit, Place }
+import ../rules/helm { Helm }
 import ../rules/outposts { Outpost }
 import ../rules/town { Town }
 
@@ -248,4 +249,43 @@ test "a home that's cancelled in another tab stays cancelled, even if this one d
   tab.store(:local, "journey", cancelled, is_heard: each(true, false))
   wait(1200ms)
   expect owned(tab) == "×4 ×2 ×1 ×0, 27" and queued(tab) == ""
+}
+
+// It's 23 degrees behind dusk, and makes 33.4 km/h against dusk's 31.0.
+fn escaping_the_night(ore: Int) -> Setup {
+  Setup {
+    ..with_ore(ore),
+    helm: Helm { tick: 1915, distance: 360_000, latitude: 390, course: 390 },
+  }
+}
+
+fn people(tab: BrowserTab) -> Text { text_of(tab, "#people .amount") }
+
+test "a queued home waits for twilight, and the city gets out alive" {
+  set_time_limit(120s)
+  tab = open_game(from: escaping_the_night(28))
+  tab.press("h")
+  expect queued(tab) == "Home ×2 | Queued · 2 ore to go"
+  tab.press("p")
+  wait(6s)
+  expect owned(tab) == "×4 ×2 ×1 ×0, 33" and people(tab) == "14"
+  expect queued(tab) == "Home ×2 | Queued · Waits for twilight"
+  wait(2s)
+  expect owned(tab).starts_with("×4 ×3 ×1 ×0") and people(tab) == "13" and queued(tab) == ""
+  wait(22s)
+  expect owned(tab) == "×4 ×3 ×1 ×0, 22" and people(tab) == "21"
+}
+
+test "in the night, a queued engine doesn't wait, and nor does a home that's bought by hand" {
+  tab = open_game(from: escaping_the_night(59))
+  if each(true, false) {
+    tab.press("e")
+    play_for(tab, 2s)
+    expect owned(tab) == "×5 ×2 ×1 ×0, 0" and top_speed(tab) == "36.7 km/h"
+  } else {
+    tab.press("h")
+    expect owned(tab) == "×4 ×3 ×1 ×0, 29" and text_of(tab, "dialog") == ""
+  }
+
+  expect text_of(tab, ".pilot b") == "We're freezing!"
 }
