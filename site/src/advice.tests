@@ -1,5 +1,5 @@
 import ./helpers { Setup, far_mines, following, game_of, second_lap, standing }
-import ./rules/deck { Deck }
+import ./rules/deck { Building, Deck }
 import ./rules/ground { Deposit, Place }
 import ./rules/helm { Helm }
 import ./rules/outposts { Kind }
@@ -20,6 +20,28 @@ test "a freezing city is told to hold on just when that brings it out alive with
     }
 
     expect is_reassured == (city.helm.zone() == :twilight and city.town.people > 0)
+  }
+}
+
+test "a city that's told to hold on gets out alive, whatever it has queued" {
+  (building, engines, degrees_behind) = (each(Building.all), each(6, 12), each(21, 23, 30))
+  deck = Deck { engines, homes: 8, workshops: 1 }
+  for latitude in 0..=800 by 10 {
+    var city = game_of(Setup {
+      helm: Helm { tick: 5 * degrees_behind, latitude, course: latitude },
+      deck,
+      town: Town { people: 80, ore: deck.price(building) - 1, food: 90 },
+    })
+
+    expect city.queue_or_cancel(building)
+    if not for_game(city).detail.starts_with("Hold on") { continue }
+    for _ in 0..375 {
+      _ = city.advance()
+      if city.helm.zone() != :night { break }
+      _ = city.build_queued()
+    }
+
+    expect city.helm.zone() == :twilight and city.town.people > 0
   }
 }
 

@@ -3,7 +3,7 @@
 import json { Json }
 import ./deck { Building, Deck, has_gained, listed_price, number_of }
 import ./ground { Deposit, Place }
-import ./helm { Helm, Throttle, is_in_twilight, is_unmoved }
+import ./helm { Helm, Throttle, is_in_night, is_in_twilight, is_unmoved }
 import ./outposts { Kind, Outpost, Trail, are_left_behind, goods_in, is_within_reach }
 import ./pilot
 import ./planet { Latitude, circuit }
@@ -592,6 +592,11 @@ pub fn Game.build_queued(edit self) -> Bool {
   claim if @deck.top_speed() < old @deck.top_speed() {
     @deck.top_speed() >= planet.dusk_speed(@helm.latitude)
       and warning.keeps_up_all_the_way(@deck, @helm)
+  }
+
+  // A city that's in the night needs all the speed that it has, so it's bought nothing but an engine.
+  claim if is_in_night(old @helm) {
+    @deck == Deck { ..old @deck, engines: @deck.engines } and @deck.top_speed() >= old @deck.top_speed()
   }
 
   building = @queued else return false
