@@ -52,6 +52,9 @@ planting and other purchases may still spend the ore.
 - **The pilot's warning holds it up too,** since he has to warn before a purchase that's too heavy.
   Its new speed is red, and once there's ore enough it says "Queued · Too heavy", or "Queued · Would
   cost a stop". No question interrupts the game. To overrule him, cancel it and press it again.
+- **In the night, only an engine is bought,** since the city needs all its speed to get out. Anything
+  else waits, and says "Queued · Waits for twilight" if nothing else holds it up. Buying by hand doesn't
+  wait.
 - The forecasts don't foresee the purchase. A pilot who's following the trail chooses again after it,
   but not after queuing or cancelling, which change nothing else.
 - The queue is saved with the city. Older saves and new cities have none.
@@ -116,8 +119,9 @@ second of play. Some gaps apply to many of the rules, and are under "Where the p
 - **Overruling the pilot gets round nothing else.** Warned of or not, a purchase adds one building at
   its full price, and needs the same ore, plot and crew. Scrapping one gives half of its price back.
 - **A queued building is bought at most once, at its full price,** and never after it's cancelled or
-  replaced. It's bought just when an ordinary purchase would go through, so never against the pilot's
-  warning, or once the game is over. Until then, the queue changes nothing.
+  replaced. In the night, the queue buys nothing but an engine. Apart from that, it buys just when an
+  ordinary purchase would go through, so never against the pilot's warning, or once the game is over.
+  Until then, the queue changes nothing.
 - **Queuing and cancelling change only the queue.** A building can be queued just when ore is all
   that it lacks, and can always be cancelled. It stays queued until it's bought, cancelled or
   replaced.

@@ -206,7 +206,8 @@ test "a queued building changes no forecast until it's bought, just as it would 
     expect lookout.seconds_of_food(queuing) == lookout.seconds_of_food(by_hand)
     for _ in 0..ticks {
       expect queuing.advance() == by_hand.advance()
-      if is_wanted and is_bought(edit by_hand, building) { is_wanted = false }
+      may_buy = building == :engine or by_hand.helm.lead() >= -20_000
+      if is_wanted and may_buy and is_bought(edit by_hand, building) { is_wanted = false }
       _ = queuing.build_queued()
       expect (queuing.helm, queuing.deck, queuing.town)
         == (by_hand.helm, by_hand.deck, by_hand.town)

@@ -572,14 +572,21 @@ pub fn Game.queue_or_cancel(edit self, building: Building) -> Bool {
   true
 }
 
+// Whether the night would hold up this building, if it were queued.
+pub fn Game.waits_for_twilight(self, building: Building) -> Bool {
+  building != :engine and @helm.zone() == :night
+}
+
 // Returns whether it bought the queued building. This is no part of `advance`, or the forecasts
 // would foresee it.
 pub fn Game.build_queued(edit self) -> Bool {
-  // It goes ahead just when an ordinary purchase would, so it never overrules the pilot.
+  // Outside the night, it goes ahead just when an ordinary purchase would. So does an engine
+  // anywhere. It never overrules the pilot.
   claim result
     == (old @queued is some(building)
       and may_build(old self, building)
-      and (building == :engine or is_harmless(old self, (old @deck).plus(building))))
+      and (building == :engine
+        or (not is_in_night(old @helm) and is_harmless(old self, (old @deck).plus(building)))))
 
   // What's bought is what was queued, at its full price, and it can't be bought again.
   claim if result {
@@ -594,12 +601,15 @@ pub fn Game.build_queued(edit self) -> Bool {
       and warning.keeps_up_all_the_way(@deck, @helm)
   }
 
-  // A city that's in the night needs all the speed that it has, so it's bought nothing but an engine.
+  // A city that's in the night needs all the speed that it has, so it's bought nothing but an
+  // engine.
   claim if is_in_night(old @helm) {
-    @deck == Deck { ..old @deck, engines: @deck.engines } and @deck.top_speed() >= old @deck.top_speed()
+    @deck == Deck { ..old @deck, engines: @deck.engines }
+      and @deck.top_speed() >= old @deck.top_speed()
   }
 
   building = @queued else return false
+  if @waits_for_twilight(building) { return false }
   @build(building) catch _ { return false }
   true
 }

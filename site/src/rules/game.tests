@@ -234,6 +234,25 @@ test "a queued building waits for as long as the pilot would warn of it" {
   expect game.build_queued() and game.deck.homes == 3
 }
 
+test "a home that waits out the night is bought in the first tick of twilight, and day is no bar" {
+  var game = saving_for(:home, Game {
+    ..bare(),
+    helm: Helm { tick: 1800, distance: 337_000, latitude: 390, course: 390 },
+    deck: Deck { engines: 4, homes: 2, workshops: 1 },
+  })
+
+  while game.helm.zone() == :night {
+    expect not game.build_queued()
+    _ = game.advance()
+  }
+
+  expect game.helm.tick == 1800 + 8 * 25 and game.town.people == 13 and game.build_queued()
+  var burning = saving_for(:home, bare())
+  burning.town.ore = 30
+  burning.helm.distance = 21_000
+  expect burning.build_queued()
+}
+
 test "nothing is bought once the game is over, but the queue can be cancelled" {
   var game = with_beacon(0)
   game.deck.engines = 14

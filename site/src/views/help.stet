@@ -46,7 +46,8 @@ view Handbook() {
       <b>"Queue a building. "</b>
       "Press one that you can't afford yet, and it's bought when the ore comes in. Press it again to "
       "cancel, or queue another in its place. No ore is set aside. If it can't go ahead, or the pilot "
-      "would warn against it, it waits and says why. To overrule him, cancel it and press it again."
+      "would warn against it, it waits and says why. To overrule him, cancel it and press it again. "
+      "In the night, anything but an engine waits for twilight."
     </p>
     <p>
       <b>"Sow for the next circuit. "</b>

@@ -255,7 +255,7 @@ test "a home that's cancelled in another tab stays cancelled, even if this one d
 fn escaping_the_night(ore: Int) -> Setup {
   Setup {
     ..with_ore(ore),
-    helm: Helm { tick: 1915, distance: 360_000, latitude: 390, course: 390 },
+    helm: Helm { tick: 1800, distance: 337_000, latitude: 390, course: 390 },
   }
 }
 
@@ -288,4 +288,13 @@ test "in the night, a queued engine doesn't wait, and nor does a home that's bou
   }
 
   expect text_of(tab, ".pilot b") == "We're freezing!"
+}
+
+test "in the night, a home that's too heavy as well says that instead" {
+  tab = open_game(from: escaping_the_night(29))
+  tab.press("h")
+  play_for(tab, 2s)
+  expect queued(tab) == "Home ×2 | Queued · Waits for twilight"
+  tab.type("Course", "37")
+  expect queued(tab) == "Home ×2 | Queued · Too heavy"
 }

@@ -36,9 +36,11 @@ fn queue_status(city: Game, building: Building) -> Text {
   match city.building_refusal(building) {
     some(:too_poor) => "Queued · {city.deck.price(building) - city.town.ore} ore to go"
     some(reason) => "Queued · {excuse(reason)}"
-    none => {
-      danger = city.building_warning(building) else return "Queued"
-      if danger.shortfall is none { "Queued · Would cost a stop" } else { "Queued · Too heavy" }
+    none => match city.building_warning(building) {
+      some(danger) if danger.shortfall is none => "Queued · Would cost a stop"
+      some(_) => "Queued · Too heavy"
+      none if city.waits_for_twilight(building) => "Queued · Waits for twilight"
+      none => "Queued"
     }
   }
 }
