@@ -1,7 +1,9 @@
 // Queuing a building, as the player sees it.
 import json
 import test_tabs { BrowserTab, css, open_tab, wait }
-import ../helpers { Setup, open_game, planting_switch, second_lap, standing, stop_here, text_of }
+import ../helpers {
+  Setup, open_game, open_save, planting_switch, second_lap, standing, stop_here, text_of,
+}
 import ../rules/deck { Deck }
 import ../rules/ground { Deposit, Place }
 import ../rules/helm { Helm }
@@ -297,4 +299,29 @@ test "in the night, a home that's too heavy as well says that instead" {
   expect queued(tab) == "Home ×2 | Queued · Waits for twilight"
   tab.type("Course", "37")
   expect queued(tab) == "Home ×2 | Queued · Too heavy"
+}
+
+// This can queue what a player would have had to queue earlier.
+fn open_with_queued(building: Str, setup: Setup) -> BrowserTab {
+  open_save(json.encode(setup).replace(`"charge"`, `"queued":"` + building + `","charge"`))
+}
+
+test "whatever a queued building says, it fits a screen that's 320 pixels wide" {
+  set_time_limit(120s)
+  stops = [standing(:mine, 60, 90), standing(:mine, 30, 300)]
+  full_deck = Deck { engines: 14, homes: 9, workshops: 1 }
+  (building, setup, reason) = each(
+    ("home", escaping_the_night(33), "Waits for twilight"),
+    ("home", with_ore(30, outposts: stops), "Would cost a stop"),
+    ("workshop", Setup { ..with_ore(50), helm: Helm { latitude: 0, course: 0 } }, "Too heavy"),
+    ("beacon", near_the_beacon(80), "10 ore to go"),
+    ("beacon", near_the_beacon(79), "Needs 80 people"),
+    ("beacon", Setup { ..near_the_beacon(80), deck: full_deck }, "No plot is free"),
+    ("beacon", near_the_beacon(0), "The journey is over"),
+  )
+  tab = open_with_queued(building, setup)
+  tab.resize(320, 664)
+  tab.press("t")
+  expect text_of(tab, "#queue-status") == "Queued · {reason}"
+  expect not tab.overflows_horizontally(css("html, .shipyard, .queued, #queue-status"))
 }
