@@ -5,7 +5,7 @@ section { display: grid; gap: 5px }
 .unaffordable { background: none; box-shadow: inset 0 0 0 1px #ffffff30 }
 .unaffordable:hover { background: #ffffff0d }
 .listing .queued { background: #17403f; box-shadow: 0 0 0 1.5px var(--beacon), 0 0 16px #b4fff055 }
-#queue-status { color: var(--beacon) }
+#queue-status { color: var(--beacon); white-space: normal }
 
 .gauge { position: relative; height: 8px; margin-block: 6px 4px; border-radius: 4px; background: var(--edge) }
 .gauge div { height: 100%; border-radius: 4px; background: var(--primary); transition: width 0.3s }
