@@ -58,3 +58,46 @@ test "the pilot counts down the food, beacon or not, until he's let steer for th
   tab.press("t")
   expect text_of(tab, ".pilot b, .sighting > :last-child") == "{next} | ✓ on course"
 }
+
+// Night would reach it in the 295th tick.
+fn charging(charge: Int) -> Setup {
+  Setup {
+    helm: Helm { tick: 1800, distance: 350_000, latitude: 200, course: 200 },
+    deck: Deck { engines: 14, homes: 8, workshops: 1, beacons: 1 },
+    town: Town { people: 80, ore: 120, food: 900 },
+    charge,
+  }
+}
+
+test "the pilot counts down to night only if it would come before the beacon is lit" {
+  (charge, headline) = each(
+    (1750, "The beacon is charging"),
+    (1506, "The beacon is charging"),
+    (1505, "Night is coming!"),
+  )
+  tab = open_game(from: charging(charge))
+  expect text_of(tab, ".pilot b") == headline
+  expect text_of(tab, ".pilot p").starts_with("12 seconds away.") == (charge == 1505)
+}
+
+// The alarm sounds just as Hurry is switched off.
+test "Hurry stays on until the beacon is lit, and after" {
+  set_time_limit(120s)
+  (charge, ticks) = each((1750, 50), (1506, 294))
+  tab = open_game(from: charging(charge))
+  for button in ["Hurry", "Play"] { tab.click(button) }
+  wait(5s)
+  expect tab.stored(:local, "quickest-win") == "{1800 + ticks}"
+  expect tab.attribute("Hurry", "aria-pressed") == "true"
+}
+
+test "Hurry stays on if the city dives for the tropics, and will win before night" {
+  near = charging(1750)
+  tab = open_game(from: Setup { ..near, helm: Helm { ..near.helm, latitude: 210, course: 400 } })
+
+  tab.click("Hurry")
+  tab.type("Course", "20")
+  expect tab.attribute("Hurry", "aria-pressed") == "true"
+  tab.type("Course", "21")
+  expect tab.attribute("Hurry", "aria-pressed") == "false"
+}
