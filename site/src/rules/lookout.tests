@@ -1,6 +1,8 @@
 import ../helpers { Setup, following, game_of, second_lap, standing, trail_of }
+import ./deck { Deck }
 import ./helm { Throttle }
 import ./planet { Latitude }
+import ./town { Town }
 
 test "the first wreck is called on course just when the city goes on to collect it" {
   var city = Game(1)
@@ -91,4 +93,42 @@ test "the countdown to day allows for a turn that the pilot has yet to make" {
   expect city.helm.zone() == :twilight
   for _ in 0..25 { _ = city.advance() }
   expect city.helm.zone() == :day
+}
+
+type Tropical = Int where -250 <= it <= 250
+type Lead = Int where -20 <= it <= 20
+type Engines = Int where 1 <= it <= 22
+type Few = Int where 0 <= it <= 6
+type TicksToWin = Int where 0 <= it <= 400
+
+// These cities are about to win or to starve, and some have already.
+test "there's a countdown just when the city goes on to leave twilight, and it's on time" (
+  latitude: Tropical,
+  course: Tropical,
+  throttle: Throttle,
+  degrees_ahead: Lead,
+  engines: Engines,
+  people: Few,
+  is_fed: Bool,
+  ticks_to_win: TicksToWin,
+) {
+  set_time_limit(120s)
+  var city = game_of(Setup {
+    helm: Helm { tick: 1800, distance: 360_000 + 1000 * degrees_ahead, latitude, course, throttle },
+    deck: Deck { engines, homes: 1, workshops: 0, beacons: 1 },
+    town: Town { people, ore: 0, food: if is_fed { 90 } else { 0 } },
+    charge: 1800 - ticks_to_win,
+  })
+
+  foretold = peril(city)
+  var seconds = 0
+  while seconds < 15 and city.helm.zone() == :twilight {
+    seconds += 1
+    for _ in 0..25 {
+      if city.helm.zone() == :twilight { _ = city.advance() }
+    }
+  }
+
+  zone = city.helm.zone()
+  expect foretold == (if zone == :twilight { none } else { Peril { zone, seconds } })
 }
