@@ -77,7 +77,8 @@ with the switch off and the starting stops. While it's on:
 - He warns before a purchase, or scrapping an engine, that would make stops newly "too slow there".
 
 Switch on or off, "✓ on course", the tracks and the countdowns follow what the city will really do.
-The pilot counts down the last 60 seconds of food, allowing for births and harvests. A halted city's
+The pilot counts down to night or day, sounds the alarm and switches off "Hurry" only if the city would
+get there before the game ends. He counts down the last 60 seconds of food, allowing for births and harvests. A halted city's
 rows, choice of stop and food are judged as if it kept pace.
 
 ## The rules that it keeps

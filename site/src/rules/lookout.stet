@@ -32,13 +32,19 @@ pub fn path_ahead(game: Game) -> List<Helm> {
   path
 }
 
-// When the city will next be outside twilight, if that's soon.
+// When the city will next be outside twilight, if that's soon and the game lasts so long.
 pub fn peril(game: Game) -> Peril? {
-  exposed = try path_ahead(game).first_where(it => it.zone() != :twilight)
-  Peril {
-    zone: exposed.zone(),
-    seconds: (exposed.tick - game.helm.tick).ceil_div(ticks_per_second),
+  var future = copy game
+  for ticks in 1..=ticks_foreseen {
+    if future.is_over() { return none }
+    _ = future.advance()
+    zone = future.helm.zone()
+    if zone != :twilight {
+      return Peril { zone, seconds: ticks.ceil_div(ticks_per_second) }
+    }
   }
+
+  none
 }
 
 // Whether the city will soon be in twilight, with anyone left alive.
