@@ -245,3 +245,23 @@ test "a stop that will be missed says why, while the switch is on" {
   tab.press("t")
   expect verdicts(tab) == "✓ on course | off course | off course"
 }
+
+test "rows that are less than a degree apart can be told apart, and steer by whole degrees" {
+  tab = open_game(from: second_lap([
+    Outpost { ..standing(:mine, 0, 100), latitude: 496 },
+    standing(:mine, 50, 200),
+    Outpost { ..standing(:wreck, 0, 300), latitude: -4 },
+  ]))
+
+  tab.press("t")
+  expect tab.texts(css(".sighting small")) == [
+    "49.6°N, 100° ahead", "too slow there",
+    "50°N, 200° ahead", "✓ on course",
+    "0.4°S, 300° ahead", "off course",
+  ]
+  expect text_of(tab, "#latitude") == "60°N → 55°N"
+  tab.resize(320, 664)
+  expect not tab.overflows_horizontally(css("html, .ahead ul"))
+  tab.click(css(".ahead li:first-child button"))
+  expect text_of(tab, "#latitude") == "60°N → 50°N"
+}

@@ -1,5 +1,6 @@
 import test_tabs { css, wait }
-import ../helpers { open_game, text_of }
+import ../helpers { open_game, second_lap, standing, text_of }
+import ../rules/outposts { Outpost }
 
 with test_tabs
 
@@ -54,4 +55,23 @@ test "pressing the globe steers, but hovering and pressing the sky don't" {
   tab.pointer_up()
   tab.point_at(css(".globe"), globe.width / 2.0, globe.height * 0.3)
   expect tab.value("Course") == "33"
+}
+
+test "a city at 57.6°N is told so, and that it needs 58°, and the keys go by whole degrees" {
+  mine = Outpost { ..standing(:mine, 0, 200), latitude: 576 }
+  tab = open_game(from: second_lap([mine]))
+  tab.press("t")
+  expect text_of(tab, "#latitude") == "60°N → 57.6°N"
+  tab.press("p")
+  wait(2s)
+  expect text_of(tab, "#latitude") == "57.6°N"
+  tab.press("h")
+  expect tab.has_text(
+    css("dialog"),
+    "We'd make 21.1 km/h, and dusk makes 21.4 km/h at 57.6°N. "
+      + "To keep up, we need more engines or a latitude of 58° or higher.",
+  )
+  tab.click("Hold off")
+  tab.press("up")
+  expect text_of(tab, "#latitude") == "57.6°N → 60°N"
 }
