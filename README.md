@@ -27,6 +27,8 @@ It's written in Stet, whose pages are experimental. It has been tried only in Ch
 - **Gain a lead** at full ahead, and spend it on a dive to richer ground, or on a halt to dig.
 - **Pause** (P) to think, since orders still work. "How to play" has the rest.
 
+A latitude that isn't a whole degree is shown to a tenth, though steering by hand goes by whole degrees.
+
 When a press makes its button go away, a second press at that spot within half a second does nothing.
 
 The game is saved in the browser after each order, and every second. Tabs share one game, and an

@@ -10,8 +10,9 @@ pub fn whole_degrees(tenths: Int) -> Int {
 }
 
 pub fn latitude(tenths: Int) -> Text {
-  degrees = whole_degrees(tenths).abs()
-  if degrees == 0 { "0°" } else if tenths > 0 { "{degrees}°N" } else { "{degrees}°S" }
+  (degrees, tenth) = (tenths.abs() / 10, tenths.abs() % 10)
+  number = if tenth == 0 { "{degrees}" } else { "{degrees}.{tenth}" }
+  if tenths == 0 { "0°" } else if tenths > 0 { "{number}°N" } else { "{number}°S" }
 }
 
 pub fn lead(ahead: Int) -> Text {
@@ -62,7 +63,7 @@ pub fn too_slow(top_speed: Int, line: Int) -> Text {
 }
 
 expect speed(205) == "20.5 km/h"
-expect latitude(596) == "60°N" and latitude(-4) == "0°" and latitude(-123) == "12°S"
+expect latitude(596) == "59.6°N" and latitude(-4) == "0.4°S" and latitude(-120) == "12°S"
 expect lead(20_001) == "21° ahead of dusk" and lead(-3000) == "3° behind dusk"
 expect too_slow(232, 550) == "too slow south of 55°N"
 expect too_slow(232, -550) == "too slow north of 55°S"

@@ -19,7 +19,7 @@ test "every latitude reads back as itself, and has a fraction and a side only if
 }
 
 test "the pilot always asks for a higher latitude than the one that he says is too fast" {
-  deck = Deck { engines: each(1..=12), homes: each(2, 8), workshops: 1 }
+  deck = Deck { engines: each(1..=12), homes: each(2, 11), workshops: 1 }
   for tenths in -800..=800 {
     helm = Helm { latitude: tenths, course: tenths }
     said = caution(Warning { shortfall: warning.if_slower_than_dusk(deck, helm) else continue })

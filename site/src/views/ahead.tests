@@ -22,7 +22,7 @@ fn with_two_outposts() -> Setup {
 test "outposts are listed nearest first, and mapped where they lie" {
   tab = open_game(from: with_two_outposts())
   expect text_of(tab, ".sighting > *")
-    == "Seed bed | 15 food | 70°N, 20° ahead | off course | Mine | 50 ore | 63°N, 155° ahead | ✓ on course"
+    == "Seed bed | 15 food | 69.6°N, 20° ahead | off course | Mine | 50 ore | 63°N, 155° ahead | ✓ on course"
   expect map_color(tab, 63.0, 155.0) == gold
 }
 

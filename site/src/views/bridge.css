@@ -1,6 +1,7 @@
 .bridge {
   display: grid;
-  grid-template-columns: 4fr 3fr;
+  /* The course has room for two latitudes with their tenths, on one line. */
+  grid-template-columns: 4fr minmax(204px, 3fr);
   gap: 8px 16px;
   align-items: start;
   width: min(100%, 680px);

@@ -1,5 +1,6 @@
 import test_tabs { css, wait }
-import ../helpers { open_game, second_lap, standing, text_of }
+import ../helpers { Setup, open_game, second_lap, standing, text_of }
+import ../rules/helm { Helm }
 import ../rules/outposts { Outpost }
 
 with test_tabs
@@ -74,4 +75,16 @@ test "a city at 57.6°N is told so, and that it needs 58°, and the keys go by w
   tab.click("Hold off")
   tab.press("up")
   expect text_of(tab, "#latitude") == "57.6°N → 60°N"
+}
+
+// The latitude gains and loses its tenth several times a second during a turn.
+test "the helm's longest words stay on one line, so that its controls don't jump" {
+  set_time_limit(120s)
+  tab = open_game(from: Setup { helm: Helm { latitude: 208, course: 576 } })
+  expect text_of(tab, "#latitude, #richness") == "20.8°N → 57.6°N | ground 86% rich"
+  for width in [320, 720, 900, 1180, 1280] {
+    tab.resize(width, 800)
+    expect tab.bounding_box(css(".course .spread")).height < 25.0
+    expect not tab.overflows_horizontally(css("html, .bridge, .course"))
+  }
 }
