@@ -15,8 +15,8 @@ It's written in Stet, whose pages are experimental. It has been tried only in Ch
 ## Playing
 
 - **Steer** by pressing the globe, or with ↑ and ↓. Between the dashed red lines, dusk is faster
-  than you. With a finger, tap the globe or the slider, or drag sideways. A swipe up or down only
-  scrolls.
+  than you. With a finger or a pen, tap the globe or the slider, or drag sideways. A swipe up or down
+  only scrolls.
 - **Follow the trail** (T), and the pilot steers from stop to stop. Tick "Stop here" to choose them.
 - **Plant** mines (M) on gold lodes and seed beds (S) on blue springs, where they yield triple. Pass
   within 5° of one, or of a wreck, to collect it. The switch plants for you, on every spring, and on
@@ -29,12 +29,9 @@ It's written in Stet, whose pages are experimental. It has been tried only in Ch
 
 A latitude that isn't a whole degree is shown to a tenth, though steering by hand goes by whole degrees.
 
-When a press makes its button go away, a second press at that spot within half a second does nothing.
-
 The game is saved in the browser after each order, and every second. Tabs share one game, and an
 order in one pauses the others. Of two windows whose clocks both run, the first to save pauses the
-other, which loses up to a second of travel. Saves are in the browser's local storage, so a browser
-that's killed may lose the last minute.
+other, which loses up to a second of travel. Saves are in the browser's local storage.
 
 If the page opens on a save that it can't resume, it starts a new city, and the welcome says so until
 that city sets out or you found another. Doing either in another tab counts too, once the new city
@@ -79,9 +76,27 @@ with the switch off and the starting stops. While it's on:
 - He warns before a purchase, or scrapping an engine, that would make stops newly "too slow there".
 
 Switch on or off, "✓ on course", the tracks and the countdowns follow what the city will really do.
-The pilot counts down to night or day, sounds the alarm and switches off "Hurry" only if the city would
-get there before the game ends. He counts down the last 60 seconds of food, allowing for births and harvests. A halted city's
-rows, choice of stop and food are judged as if it kept pace.
+The pilot counts down to night or day, sounds the alarm and switches off "Hurry" only if the city
+would get there before the game ends. He counts down the last 60 seconds of food, allowing for births
+and harvests. A halted city's rows, choice of stop and food are judged as if it kept pace.
+
+## Limits
+
+- When a press removes, covers or moves its button, a second press at that spot does nothing for half a
+  second. After that, or over 12 pixels away (30 for a finger), it counts. Keys always count.
+- Steering by hand turns off "Follow the trail", and so releases a queued building that "Would cost a
+  stop".
+- A queued engine never waits for the pilot, and may hurry the city past a stop that was "✓ on course".
+  In the night, a pilot who's following the trail may spend its speed on a stop nearer the equator,
+  and the city may then freeze.
+- A press that's meant to cancel a queued building, just after it was bought, orders another.
+- The planting switch may buy a mine that's "too slow there".
+- A drag on the globe goes on steering behind a question.
+- A browser that's killed may lose the last minute. A tab that missed another's save drops its next
+  order without a word.
+- "Hurry" stays on through a famine.
+- On a phone, "Set out", "Pause" and the pilot's warnings are below the first screen.
+- "Found another city" takes the focus as the game ends, so a late Space replaces the ending.
 
 ## The rules that it keeps
 
@@ -170,13 +185,18 @@ The forecast is only tested. It runs the same tick of travel as the game does, a
 generated journeys check that just the rows marked "✓ on course" are collected, that the others give
 the true reason, that the tracks are where the city goes, and that a warning counts the rows that then
 turn to "too slow there". They also compare the pilot with a slow one, in rules/following.tests, and
-a city that queues with one that buys by hand. The countdowns are tested on examples. With 40
+a city that queues with one that buys by hand. The countdown to night or day is compared with what
+generated cities go on to do as they near a win or a famine, and food's is tested on examples. With 40
 outposts, hurrying, the forecasts were measured at about 2 ms a frame, and painting the globe takes
 far longer.
 
 Everything else is at most tested: what a question says, that the clock and the keys wait for its
 answer, how fast the clock runs, the figures and pictures that the page shows, the controls, the
 pilot's advice, and that a plain strategy wins on four sample planets. No test listens to the sound.
+
+That scrolling and the second half of a double click give no order is only tested, in Chromium, with
+emulated touch and no real phone. That a touch which stops a gliding page gives none was only tried by
+hand there.
 
 That one press, or one yes, builds or scraps just one building is only tested too, since the prover
 can't count a page's calls. The test tries each building, with and without a question, in a city
@@ -206,11 +226,12 @@ that could take or spare a second.
 
 In site/src/, rules/ is the game, with no vars or views. There, pilot.stet chooses the course, and
 lookout.stet makes the forecasts. session.stet holds the game in play and its clock, drawing/ paints
-the canvases, and views/ has the controls. The rules' spec functions repeat the game's prices and
+the canvases, and views/ has the controls. There, double_press.stet and finger.stet decide whether a
+press is an order. The rules' spec functions repeat the game's prices and
 rates on purpose, so a change of balance has to be made in both places.
 
 It uses Stet's look, icons, dialog, tooltips and shortcuts. It leaves out extra/zoomable and
-extra/gestures, because the camera follows the city and a press has to steer at once; toasts, because
-harvests come every few seconds and are shown on the globe; tabs, because every panel has to be in
-view while the clock runs; and extra/data_table, because the circuit ahead is a list of buttons to
-steer by, in one fixed order, with no columns to sort or filter.
+extra/gestures, because the camera follows the city, a mouse has to steer at once, and a swipe is left
+to the browser; toasts, because harvests come every few seconds and are shown on the globe; tabs,
+because every panel has to be in view while the clock runs; and extra/data_table, because the circuit
+ahead is a list of buttons to steer by, in one fixed order, with no columns to sort or filter.

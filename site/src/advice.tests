@@ -23,7 +23,7 @@ test "a freezing city is told to hold on just when that brings it out alive with
   }
 }
 
-test "a city that's told to hold on gets out alive, whatever it has queued" {
+test "a city that's told to hold on, and holds its course, gets out alive whatever it has queued" {
   (building, engines, degrees_behind) = (each(Building.all), each(6, 12), each(21, 23, 30))
   deck = Deck { engines, homes: 8, workshops: 1 }
   for latitude in 0..=800 by 10 {

@@ -19,8 +19,8 @@ pub fn Helm.lead(self) -> Int { @distance - @tick * dusk_step }
 
 pub fn Helm.zone(self) -> Zone { planet.zone_at(@lead()) }
 
-// Claims use these three in place of those above. Spec functions spell out their own numbers, so that
-// one slip can't change both the code and what it's judged by.
+// Claims use these three in place of those above. Spec functions spell out their own numbers, so
+// that one slip can't change both the code and what it's judged by.
 pub spec fn lead_of(helm: Helm) -> Int { helm.distance - 200 * helm.tick }
 
 pub spec fn is_in_twilight(helm: Helm) -> Bool { -20_000 <= lead_of(helm) <= 20_000 }
