@@ -1,5 +1,5 @@
 import json { Json }
-import test_tabs { BrowserTab, css, open_blank_tab, role }
+import test_tabs { BrowserTab, css, open_blank_tab, role, wait }
 import ./rules/deck { Deck }
 import ./rules/game { Game }
 import ./rules/ground { Deposit }
@@ -73,6 +73,12 @@ pub fn open_on_phone(from: Setup) -> BrowserTab {
   tab.add_touch_screen()
   tab.resize(390, 664)
   visit_with_save(tab, json.encode(from))
+}
+
+pub fn play_for(tab: BrowserTab, time: Duration) {
+  tab.press("p")
+  wait(time)
+  tab.press("p")
 }
 
 pub fn text_of(tab: BrowserTab, selector: Str) -> Text { tab.texts(css(selector)).join(" | ") }

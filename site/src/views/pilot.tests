@@ -24,6 +24,21 @@ test "the pilot speaks of what matters most" {
   expect text_of(open_game(from: setup), ".pilot b") == headline
 }
 
+test "with a harvest ahead, the pilot says to go on, to raise the beacon, or to make room" {
+  (engines, homes, people, food, headline) = each(
+    (4, 3, 20, 90, "Steady as she goes"),
+    (14, 8, 80, 900, "Ready for the beacon"),
+    (15, 8, 80, 900, "The deck is full"),
+  )
+  tab = open_game(from: Setup {
+    ..second_lap([standing(:seed_bed, 60, 200)]),
+    deck: Deck { engines, homes, workshops: 1 },
+    town: Town { people, ore: 120, food },
+  })
+
+  expect text_of(tab, ".pilot b") == headline
+}
+
 test "the pilot counts down to night, and the clock stops hurrying" {
   tab = open_game()
   tab.click("Hurry")

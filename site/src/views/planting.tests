@@ -1,5 +1,5 @@
 import test_tabs { BrowserTab, css, wait }
-import ../helpers { Setup, far_mines, open_game, planting_switch, text_of }
+import ../helpers { Setup, far_mines, open_game, planting_switch, play_for, second_lap, text_of }
 import ../rules/ground { Deposit, Place }
 import ../rules/helm { Helm }
 import ../rules/outposts { Outpost }
@@ -102,4 +102,18 @@ test "a button glows on a spring, but on a lode only if the mine would pay" {
   tab = open_game(from: Setup { deposits, trail: far_mines(standing) })
   expect text_of(tab, ".favored b") == glowing
   expect tab.count(css(".planting .offer:enabled")) == 2
+}
+
+test "nothing can be planted until the city has left the last outpost behind" {
+  tab = open_game(from: second_lap([]))
+  figures = "#ore .amount, .planting :is(.ore, small:first-of-type)"
+  for key in ["m", "s"] {
+    tab.press(key)
+    expect text_of(tab, figures) == "114 | 8 ore | Too near another | 8 ore | Too near another"
+  }
+
+  play_for(tab, 4s)
+  expect text_of(tab, figures) == "115 | 8 ore | Too near another | 8 ore | Too near another"
+  play_for(tab, 1s)
+  expect text_of(tab, figures) == "116 | 8 ore | Best on a lode | 8 ore | Best on a spring"
 }

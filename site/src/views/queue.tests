@@ -2,7 +2,8 @@
 import json
 import test_tabs { BrowserTab, css, open_tab, wait }
 import ../helpers {
-  Setup, open_game, open_save, planting_switch, second_lap, standing, stop_here, text_of,
+  Setup, open_game, open_save, planting_switch, play_for, second_lap, standing, stop_here, text_of,
+  trail_of, trail_switch,
 }
 import ../rules/deck { Deck }
 import ../rules/ground { Deposit, Place }
@@ -30,12 +31,6 @@ fn owned(tab: BrowserTab) -> Text { "{tab.texts(css(".listing b small")).join(" 
 fn ore(tab: BrowserTab) -> Text { text_of(tab, "#ore .amount") }
 
 fn top_speed(tab: BrowserTab) -> Text { tab.texts(css("#speeds b"))[0] }
-
-fn play_for(tab: BrowserTab, time: Duration) {
-  tab.press("p")
-  wait(time)
-  tab.press("p")
-}
 
 test "a queued home counts down its ore, and is bought once" {
   set_time_limit(120s)
@@ -324,4 +319,53 @@ test "whatever a queued building says, it fits a screen that's 320 pixels wide" 
   tab.press("t")
   expect text_of(tab, "#queue-status") == "Queued · {reason}"
   expect not tab.overflows_horizontally(css("html, .shipyard, .queued, #queue-status"))
+}
+
+// The next three are limits that README.md owns up to.
+test "steering by hand releases a queued home that would cost a stop" {
+  tab = open_game(from: with_ore(29, outposts: [standing(:mine, 60, 90), standing(:mine, 30, 300)]))
+  for key in ["t", "h"] { tab.press(key) }
+  play_for(tab, 3s)
+  expect queued(tab) == "Home ×2 | Queued · Would cost a stop" and ore(tab) == "30"
+  tab.press("up")
+  play_for(tab, 1s)
+  expect not tab.is_checked(trail_switch()) and text_of(tab, "#latitude") == "62°N"
+  expect owned(tab) == "×4 ×3 ×1 ×0, 0" and queued(tab) == ""
+}
+
+test "a press that comes too late to cancel a queued home buys another" {
+  tab = open_game(from: with_ore(28, outposts: [Outpost { ..standing(:wreck, 60, 2), crop: 100 }]))
+  tab.press("h")
+  play_for(tab, 1s)
+  expect owned(tab) == "×4 ×3 ×1 ×0, 98" and queued(tab) == ""
+  tab.press("h")
+  expect owned(tab) == "×4 ×4 ×1 ×0, 63"
+}
+
+// The mine is 200 degrees ahead of the city, and beyond its red line.
+fn following_through_the_night() -> BrowserTab {
+  mine = standing(:mine, 23, 200 - 23)
+  tab = open_game(from: Setup { ..escaping_the_night(59), trail: trail_of([mine]) })
+  tab.press("t")
+  tab
+}
+
+test "in the night, the pilot spends a queued engine's speed on a stop, and the city freezes" {
+  set_time_limit(120s)
+  tab = following_through_the_night()
+  tab.press("e")
+  expect text_of(tab, ".sighting small, #latitude") == "23°N, 200° ahead | too slow there | 39°N"
+  play_for(tab, 2s)
+  expect owned(tab) == "×5 ×2 ×1 ×0, 0" and people(tab) == "18" and tab.value("Course") == "23"
+  expect text_of(tab, ".pilot p")
+    == "We need speed to spare. Build engines, or steer nearer the pole."
+  play_for(tab, 28s)
+  expect text_of(tab, ".story h2") == "Night took the city."
+}
+
+test "with no engine queued, that city holds its latitude and lives" {
+  set_time_limit(120s)
+  tab = following_through_the_night()
+  play_for(tab, 30s)
+  expect text_of(tab, "#latitude") == "39°N" and people(tab) == "20" and ore(tab) == "83"
 }

@@ -1,7 +1,8 @@
 import json
 import test_tabs { BrowserTab, open_tab, role, wait }
 import ../helpers {
-  Setup, far_mines, open_game, open_save, planting_switch, text_of, with_each_number_as,
+  Setup, far_mines, open_game, open_save, planting_switch, play_for, second_lap, text_of,
+  with_each_number_as,
 }
 import ../rules/deck { Deck }
 import ../rules/ground { Deposit, Place }
@@ -152,4 +153,35 @@ test "a damaged save takes neither the quickest win nor the switch's setting wit
   wait(1200ms)
   expect tells_of_loss(tab)
   expect tab.is_checked(planting_switch()) and tab.stored(:local, "quickest-win") == "9000"
+}
+
+fn pilot_says(tab: BrowserTab) -> Text { text_of(tab, ".pilot :is(b, p)") }
+
+test "a city that runs into the day is warned, burns, and leaves a wreck" {
+  near_day = second_lap([])
+  tab = open_game(from: Setup {
+    ..near_day,
+    helm: Helm { ..near_day.helm, distance: 379_000 },
+    town: Town { people: 2, ore: 120, food: 90 },
+  })
+
+  tab.click("Full ahead")
+  expect pilot_says(tab) == "Daylight ahead! | 2 seconds away. Keep pace before we burn."
+  play_for(tab, 2s)
+  expect text_of(tab, "#people .amount") == "1"
+  expect pilot_says(tab) == "We're burning! | Halt, or keep pace, until twilight catches up."
+  play_for(tab, 2s)
+  expect text_of(tab, ".story :is(h2, p)")
+    == "The day burned the city. | It lasted 1.0 circuits. Another city will find the wreck."
+  expect text_of(tab, ".pilot b") == "No answer"
+}
+
+test "a city with no food starves, and Hurry stays on" {
+  tab = open_game(from: Setup { ..second_lap([]), town: Town { people: 2, ore: 120, food: 0 } })
+  for button in ["Hurry", "Play"] { tab.click(button) }
+  wait(1500ms)
+  expect text_of(tab, ".pilot b, #people .amount") == "We're starving! | 1"
+  expect tab.attribute("Hurry", "aria-pressed") == "true"
+  wait(1500ms)
+  expect text_of(tab, ".story h2") == "The city starved."
 }
