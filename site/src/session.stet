@@ -9,6 +9,8 @@ import ./rules/lookout
 import ./rules/outposts { Kind, Outpost }
 import ./rules/planet
 import ./rules/warning { Warning }
+import ./session/planting_switch
+import ./session/record
 import ./sound
 import ./words
 
@@ -19,21 +21,15 @@ pub var is_paused = true
 pub var is_hurrying = false
 var recent_harvests: List<Harvest> = []
 
-// This is true from opening on a save that can't be resumed, until the city sets out or the player
-// founds another, in any tab.
-pub var has_lost_city =
+pub live is_save_damaged =
   (@saved.is_unreadable or @saved.found is not none) and resumable(@saved.value) is none
+
+// Whether the player has founded another city, in any tab, since this one opened.
+pub var has_founded_another = false
 
 // Tabs that open on one damaged save each start a city, and all take up the first to be saved.
 // After that, the planet changes only if the player founds another.
 var has_shared_city = false
-
-live planting_choice = storage.slot("plants-on-deposits", false)
-pub live plants_on_deposits = @planting_choice.value
-
-// The record is in ticks.
-live record = storage.slot<Int?>("quickest-win", none)
-pub live quickest_win = @record.value
 
 pub live forecast = lookout.forecast(@current)
 
@@ -95,15 +91,8 @@ fn play_tick() {
   @recent_harvests.retain(harvest => tick - harvest.tick < 3 * planet.ticks_per_second)
   if @current.build_queued() { sound.play(:built) }
   for kind in [Kind.mine, Kind.seed_bed] {
-    if @plants_on_deposits and @current.plant_if_worthwhile(kind) { sound.play(:planted) }
+    if planting_switch.is_on and @current.plant_if_worthwhile(kind) { sound.play(:planted) }
   }
-}
-
-task keep_record {
-  run while @current.is_won()
-
-  sound.play(:triumph)
-  save_win(@current.helm.tick)
 }
 
 fn new_game() -> Game { Game(Random.below(1_000_000)) }
@@ -123,8 +112,7 @@ fn follow_other_tab() {
   scrap.stop()
   start_over.stop()
   game = resumable(@saved.value) else return
-  is_refounded = @has_shared_city and game.deposits != @current.deposits
-  if is_refounded or game.helm.tick > 0 { @has_lost_city = false }
+  if @has_shared_city and game.deposits != @current.deposits { @has_founded_another = true }
   @has_shared_city = true
   take_up(game)
 }
@@ -132,11 +120,9 @@ fn follow_other_tab() {
 // A slot holds a value even if it failed to save it, and doesn't try again by itself.
 fn save() {
   if @saved.value != @current or @saved.has_failed { save_journey() }
-  if @record.has_failed and @quickest_win is some(ticks) { save_win(ticks) }
-  if @planting_choice.has_failed { @planting_choice.set(@plants_on_deposits) }
+  record.retry_failed_save()
+  planting_switch.retry_failed_save()
 }
-
-fn save_win(ticks: Int) { @record.change(best => best = min(ticks, best else ticks)) }
 
 type Outdated {}
 
@@ -177,17 +163,14 @@ pub action start_over() {
 }
 
 fn found_city() {
-  @has_lost_city = false
+  @has_founded_another = true
   take_up(new_game())
   save()
 }
 
 pub fn pause() { @is_paused = true }
 
-pub fn toggle_pause() {
-  @is_paused = not @is_paused
-  @has_lost_city = false
-}
+pub fn toggle_pause() { @is_paused = not @is_paused }
 
 pub fn toggle_hurry() { @is_hurrying = not @is_hurrying }
 
@@ -211,8 +194,6 @@ pub fn set_stop(outpost: Outpost, is_stop: Bool) {
   @current.set_stop(outpost, is_stop)
   save()
 }
-
-pub fn set_planting_on_deposits(is_on: Bool) { @planting_choice.set(is_on) }
 
 pub fn plant(kind: Kind) {
   // A refusal needs no reply, since the button is already disabled.

@@ -2,6 +2,7 @@
 import icons { Icon }
 import ../rules/outposts { Kind }
 import ../session
+import ../session/planting_switch
 import ../words
 
 pub view Planting() {
@@ -12,8 +13,8 @@ pub view Planting() {
       <input
         type="checkbox"
         role="switch"
-        checked={session.plants_on_deposits}
-        on.change={session.set_planting_on_deposits(checked)}
+        checked={planting_switch.is_on}
+        on.change={planting_switch.set(checked)}
       />
       "Plant on every spring, and lodes that pay"
     </label>

@@ -2,12 +2,14 @@
 import ../rules/game
 import ../rules/planet { Zone }
 import ../session
+import ../session/lost_city
+import ../session/record
 import ../words
 
 pub view Welcome() {
   <section class="panel story">
     <h2>"Day burns. Night freezes. Keep rolling."</h2>
-    if session.has_lost_city {
+    if lost_city.is_message_shown {
       <p id="lost-city" class="alarm" role="alert">
         "Your saved city couldn't be read, so this is a new one."
       </p>
@@ -19,8 +21,8 @@ pub view Welcome() {
     // Some screen readers skip an alert that's there as the page loads, so the focus gives it too.
     <button
       class="primary"
-      autofocus={session.has_lost_city}
-      aria-describedby={if session.has_lost_city { "lost-city" } else { none }}
+      autofocus={lost_city.is_message_shown}
+      aria-describedby={if lost_city.is_message_shown { "lost-city" } else { none }}
       on.click={session.toggle_pause()}
     >
       "Set out"
@@ -74,7 +76,7 @@ pub view Ending() {
       <h2>{epitaph(@city.helm.zone())}</h2>
       <p>"It lasted {@length}. Another city will find the wreck."</p>
     }
-    if session.quickest_win is some(ticks) {
+    if record.quickest_win is some(ticks) {
       <small>"Your quickest beacon took {words.circuits(ticks)}."</small>
     }
     <button class="primary" autofocus on.click={session.start_over()}>"Found another city"</button>

@@ -88,6 +88,13 @@ test "a save that can't be resumed is owned up to, until the city sets out" {
   expect tab.is_visible("Set out") and not tells_of_loss(tab)
 }
 
+test "the message doesn't come back if the city is paused again before its first tick" {
+  tab = open_save(cut_off())
+  expect tells_of_loss(tab)
+  for _ in 0..2 { tab.press("p") }
+  expect tab.is_visible("Set out") and not tells_of_loss(tab)
+}
+
 test "nothing is said of a lost city on a first visit, on its reload, or for a sound save" {
   tab = open_save(none)
   expect tab.is_visible("Set out") and not tells_of_loss(tab)
