@@ -54,10 +54,10 @@ fn obey(order: Order) {
     :full_ahead => session.set_throttle(:full_ahead)
     :keep_pace => session.set_throttle(:keep_pace)
     :halt => session.set_throttle(:halt)
-    :engine => session.build(:engine)
-    :home => session.build(:home)
-    :workshop => session.build(:workshop)
-    :beacon => session.build(:beacon)
+    :engine => session.build_or_change_queue(:engine)
+    :home => session.build_or_change_queue(:home)
+    :workshop => session.build_or_change_queue(:workshop)
+    :beacon => session.build_or_change_queue(:beacon)
     :mine => session.plant(:mine)
     :seed_bed => session.plant(:seed_bed)
     :pause => session.toggle_pause()

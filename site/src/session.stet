@@ -14,6 +14,8 @@ import ./session/record
 import ./sound
 import ./words
 
+part session/questions
+
 live saved = storage.slot<Game?>("journey", none, on.outside_change: follow_other_tab())
 
 pub var current = resumable(@saved.value) else new_game()
@@ -41,7 +43,6 @@ var tick_share = 0.0
 pub live moment = Scene(@current, @recent_harvests, @earlier_helm, @tick_share)
 
 // The clock waits while a question is open, so that what it says is still true when it's answered.
-live is_asking = build.running or scrap.running or start_over.running
 live is_running = not @is_paused and not @is_asking and not @current.is_over()
 
 task keep_time {
@@ -108,9 +109,7 @@ fn take_up(take game: Game) {
 // All tabs share one journey. The others pause and follow, so they never save an old one over it.
 fn follow_other_tab() {
   // A question that's open was about the city as it used to be.
-  build.stop()
-  scrap.stop()
-  start_over.stop()
+  withdraw_question()
   game = resumable(@saved.value) else return
   if @has_shared_city and game.deposits != @current.deposits { @has_founded_another = true }
   @has_shared_city = true
@@ -154,14 +153,6 @@ task save_on_leaving {
   }
 }
 
-pub action start_over() {
-  skip if running
-
-  is_sure = @current.is_over()
-    or await dialog.confirm("Abandon this city?", accept: "Abandon it", is_destructive: true)
-  if is_sure { found_city() }
-}
-
 fn found_city() {
   @has_founded_another = true
   take_up(new_game())
@@ -200,50 +191,4 @@ pub fn plant(kind: Kind) {
   @current.plant(kind) catch _ { return }
   sound.play(:planted)
   save()
-}
-
-pub action build(building: Building) {
-  skip if running
-
-  if @current.queue_or_cancel(building) { return save() }
-  @current.build(building) catch problem {
-    // A refusal needs no reply, since the shipyard already says what's lacking.
-    Warning(danger) = problem else return
-    title = "Pilot: this {building.name} is too heavy"
-    if not await overrules(danger, title, "Build anyway") { return }
-    @current.build_despite_warning(building)
-  }
-
-  sound.play(:built)
-  save()
-}
-
-pub action scrap(building: Building) {
-  skip if running
-
-  if @current.scrapping_refusal(building) is not none { return }
-  if not await agrees_to_scrap(building) { return }
-  @current.scrap(building)
-  save()
-}
-
-fn agrees_to_scrap(building: Building) -> Bool {
-  if building == :beacon {
-    question = "Scrap the beacon, and lose its charge?"
-    return await dialog.confirm(question, accept: "Scrap it", is_destructive: true)
-  }
-
-  danger = @current.scrapping_warning(building) else return true
-  await overrules(danger, "Pilot: we need that engine", "Scrap anyway")
-}
-
-fn overrules(danger: Warning, title: Str, accept: Str) -> Bool {
-  detail = words.caution(danger)
-  await dialog.confirm(
-    title,
-    detail: detail,
-    accept: accept,
-    decline: "Hold off",
-    is_destructive: true,
-  )
 }

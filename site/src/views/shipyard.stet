@@ -100,7 +100,7 @@ view BuildButton(building: Building) {
     aria-label="Build {building.name}"
     aria-describedby={if @is_queued { "queue-status" } else { none }}
     disabled={@is_barred and not @is_queued}
-    on.click={session.build(building)}
+    on.click={session.build_or_change_queue(building)}
   >
     <Icon name={icon(building)}/>
     <b>"{title(building)} " <small>"×{@carried.count(building)}"</small></b>
