@@ -10,8 +10,11 @@ import ./planet { Latitude, circuit }
 import ./town { Amount, Town, fine_ore, has_eaten, has_paid }
 import ./warning { Warning }
 
-// Halting multiplies the ore that's dug by this, and so does a deposit an outpost's crop.
-pub const bonus = 3
+// Halting multiplies the ore that's dug by this.
+const halt_bonus = 3
+
+// The right kind of deposit multiplies an outpost's crop by this.
+const deposit_bonus = 3
 
 // This is about a deposit's width, so a second outpost fits on one only at its very edge.
 const outpost_spacing = 2 * ground.deposit_radius
@@ -130,7 +133,7 @@ pub fn Game.place(self) -> Place {
 pub fn Game.digging(self) -> Amount {
   claim result == dug_per_circuit(@town.people, @deck, @helm)
 
-  effort = if @helm.throttle == :halt { bonus } else { 1 }
+  effort = if @helm.throttle == :halt { halt_bonus } else { 1 }
   effort * 3 * @town.people * (1 + @deck.workshops) * planet.richness(@helm.latitude) / 100
 }
 
@@ -156,18 +159,8 @@ pub fn Game.set_following(edit self, is_on: Bool) {
   claim identical(self, Game { ..old self, helm: @helm, is_following: is_on })
   claim has_chosen(old self, self)
 
-  if is_on {
-    @helm.course = pilot.course(@helm, @deck.top_speed(), @trail.standing)
-  }
-
   @is_following = is_on
-}
-
-// The pilot chooses again after every order.
-fn Game.choose_course(edit self) {
-  if @is_following {
-    @helm.course = pilot.course(@helm, @deck.top_speed(), @trail.standing)
-  }
+  pilot.choose_course(edit @helm, @trail, @deck.top_speed(), @is_following)
 }
 
 // The course is the pilot's choice for the city as it now is, or if he isn't steering, as it was.
@@ -184,7 +177,7 @@ pub fn Game.set_throttle(edit self, throttle: Throttle) {
   claim @helm.throttle == throttle and has_chosen(old self, self)
 
   @helm.throttle = throttle
-  @choose_course()
+  pilot.choose_course(edit @helm, @trail, @deck.top_speed(), @is_following)
 }
 
 pub fn Game.set_stop(edit self, outpost: Outpost, is_stop: Bool) {
@@ -192,7 +185,7 @@ pub fn Game.set_stop(edit self, outpost: Outpost, is_stop: Bool) {
   claim has_chosen(old self, self) and @town == old @town
 
   @trail.set_stop(outpost, is_stop)
-  @choose_course()
+  pilot.choose_course(edit @helm, @trail, @deck.top_speed(), @is_following)
 }
 
 // Plays one tick, and returns the outposts that were collected in it.
@@ -333,8 +326,8 @@ pub fn Game.crop_here(self, kind: Kind) -> Int {
   claim result == promised_crop(self, kind)
 
   at_equator = if kind == :seed_bed { 32 } else { 48 }
-  at_equator * (if @is_on_deposit(kind) { bonus } else { 1 }) * planet.richness(@helm.latitude)
-    / 100
+  bonus = if @is_on_deposit(kind) { deposit_bonus } else { 1 }
+  at_equator * bonus * planet.richness(@helm.latitude) / 100
 }
 
 pub fn Game.planting_refusal(self, kind: Kind) -> PlantingRefusal? {
@@ -371,7 +364,7 @@ pub fn Game.plant(edit self, kind: Kind) {
   @town.ore -= @outpost_price()
   due = @helm.distance + circuit
   @trail.add(Outpost { kind, latitude: @helm.latitude, due, planted_at: @helm.tick, crop })
-  @choose_course()
+  pilot.choose_course(edit @helm, @trail, @deck.top_speed(), @is_following)
 }
 
 // What the planting switch buys, and the pilot points out. Food isn't ore, so a seed bed on a
@@ -524,7 +517,7 @@ pub fn Game.build(edit self, building: Building) {
 
   if @building_refusal(building) is some(refusal) { fail refusal }
   if @building_warning(building) is some(danger) { fail danger }
-  @pay_for(building)
+  @complete_purchase(building)
 }
 
 pub fn Game.build_despite_warning(edit self, building: Building) {
@@ -532,21 +525,18 @@ pub fn Game.build_despite_warning(edit self, building: Building) {
   claim succeeds == may_build(old self, building)
   claim if fails { identical(self, old self) } else { has_bought(old self, self, building) }
 
-  @pay_for(building)
+  @complete_purchase(building)
 }
 
-fn Game.pay_for(edit self, building: Building) {
+// Every purchase ends here, once the pilot has been heard or overruled.
+fn Game.complete_purchase(edit self, building: Building) {
   claim if succeeds { @town.ore == old @town.ore - old @deck.price(building) }
 
   if @building_refusal(building) is some(refusal) { fail refusal }
   @town.ore -= @deck.price(building)
   @deck = @deck.plus(building)
   if @queued == building { @queued = none }
-
-  // The red lines have moved, so the course has to be put right before a method can be called.
-  if @is_following {
-    @helm.course = pilot.course(@helm, @deck.top_speed(), @trail.standing)
-  }
+  pilot.choose_course(edit @helm, @trail, @deck.top_speed(), @is_following)
 }
 
 // Cancels the building if it's queued, and queues it if ore is all that it lacks. Returns whether
@@ -671,11 +661,8 @@ pub fn Game.scrap(edit self, building: Building) {
   if @scrapping_refusal(building) is some(refusal) { fail refusal }
   @town.ore += @deck.refund(building)
   @deck = @deck.minus(building)
-  if @is_following {
-    @helm.course = pilot.course(@helm, @deck.top_speed(), @trail.standing)
-  }
-
   if building == :beacon { @charge = 0 }
+  pilot.choose_course(edit @helm, @trail, @deck.top_speed(), @is_following)
 }
 
 spec fn may_scrap(game: Game, building: Building) -> Bool {

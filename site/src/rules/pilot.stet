@@ -138,6 +138,12 @@ pub fn is_too_slow_for(stop: Outpost, helm: Helm, top_speed: Int) -> Bool {
   not stop.is_reached(stop.due, aim) and not would_collect(helm, top_speed, stop, aim)
 }
 
+// The pilot chooses again, if he's steering. This can't be a method of Game, which claims that his
+// course is allowed: when the red lines have just moved, that's false until he has chosen.
+pub fn choose_course(edit helm: Helm, trail: Trail, top_speed: Int, is_following: Bool) {
+  if is_following { helm.course = course(helm, top_speed, trail.standing) }
+}
+
 // One tick of travel, which returns what was collected. The game and its forecasts all go through
 // this, so that they can't disagree.
 pub fn roll(
@@ -149,6 +155,6 @@ pub fn roll(
   helm.advance(top_speed)
   if not trail.standing.any(it => it.due <= helm.distance) { return [] }
   collected = trail.collect(helm.distance, helm.latitude)
-  if is_following { helm.course = course(helm, top_speed, trail.standing) }
+  choose_course(edit helm, trail, top_speed, is_following)
   collected
 }
