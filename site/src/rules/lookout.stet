@@ -1,4 +1,5 @@
-// What the city will run into if its orders aren't changed.
+// What the city will run into if its orders aren't changed. The countdowns use `play_until`, which
+// stops when the game does. The tracks use `travel_until`, which goes on regardless.
 import ./game { Game }
 import ./helm { Helm }
 import ./outposts { Outpost }
@@ -20,81 +21,82 @@ pub data Forecast { sightings: List<Sighting>, track: List<Helm> }
 
 pub data Peril { zone: Zone, seconds: Int }
 
-// Where the city will be after each of the next ticks.
-pub fn path_ahead(game: Game) -> List<Helm> {
-  speed = game.deck.top_speed()
-  var helm = game.helm, trail = copy game.trail, path = List<Helm>()
-  for _ in 0..ticks_foreseen {
-    _ = pilot.roll(edit helm, edit trail, speed, game.is_following)
-    path.push(helm)
-  }
-
-  path
+// When the city will next be outside twilight, if that's soon.
+pub fn peril(game: Game) -> Peril? {
+  found = try play_until(game, ticks_foreseen, it => it.helm.zone() != :twilight)
+  Peril { zone: found.helm.zone(), seconds: found.seconds }
 }
 
-// When the city will next be outside twilight, if that's soon and the game lasts so long.
-pub fn peril(game: Game) -> Peril? {
-  var future = copy game
-  for ticks in 1..=ticks_foreseen {
+// Whether the city will soon be in twilight, with anyone left alive.
+pub fn will_reach_twilight(game: Game) -> Bool {
+  found = play_until(game, ticks_foreseen, it => it.helm.zone() == :twilight and it.town.people > 0)
+  found is not none
+}
+
+// When the food will run out, if that's within a minute.
+pub fn seconds_of_food(game: Game) -> Int? {
+  play_until(rolling(game), ticks_of_food_foreseen, it => it.town.food == 0)?.seconds
+}
+
+data Arrival { seconds: Int, helm: Helm }
+
+// Finds the first of the next ticks after which `has_come` is true. The tick that ends the game
+// counts, and nothing comes after it.
+fn play_until(take future: Game, most_ticks: Int, has_come: fn(Game) -> Bool) -> Arrival? {
+  for ticks in 1..=most_ticks {
     if future.is_over() { return none }
     _ = future.advance()
-    zone = future.helm.zone()
-    if zone != :twilight {
-      return Peril { zone, seconds: ticks.ceil_div(ticks_per_second) }
+    if has_come(future) {
+      return Arrival { seconds: ticks.ceil_div(ticks_per_second), helm: future.helm }
     }
   }
 
   none
 }
 
-// Whether the city will soon be in twilight, with anyone left alive.
-pub fn will_reach_twilight(game: Game) -> Bool {
-  var future = copy game
-  for _ in 0..ticks_foreseen {
-    _ = future.advance()
-    if future.town.people == 0 { return false }
-    if future.helm.zone() == :twilight { return true }
-  }
-
-  false
+// Where the city will be after each of the next ticks.
+pub fn path_ahead(game: Game) -> List<Helm> {
+  end = game.helm.tick + ticks_foreseen
+  travel_until(game, 1, helm => helm.tick >= end).track
 }
 
-// When the food will run out, if that's within a minute and the game lasts so long.
-pub fn seconds_of_food(game: Game) -> Int? {
-  var future = rolling(game)
-  for ticks in 1..=ticks_of_food_foreseen {
-    _ = future.advance()
-    if future.town.food == 0 { return ticks.ceil_div(ticks_per_second) }
-  }
-
-  none
-}
-
-// The whole of the next circuit. It's played out even if the city wouldn't live to finish it.
+// The whole of the next circuit.
 pub fn forecast(game: Game) -> Forecast {
   city = rolling(game)
-  (speed, end) = (city.deck.top_speed(), city.helm.distance + planet.circuit)
-  var helm = city.helm, trail = copy city.trail
-  var track = List<Helm>(), collected = List<Outpost>()
-  while helm.distance < end {
-    collected.append(pilot.roll(edit helm, edit trail, speed, city.is_following))
-    if helm.tick % ticks_between_marks == 0 or helm.distance >= end { track.push(helm) }
-  }
-
+  end = city.helm.distance + planet.circuit
+  journey = travel_until(city, ticks_between_marks, helm => helm.distance >= end)
   sightings = city.trail.standing.sorted_by(it => it.due).map(outpost => Sighting {
     outpost,
     stored: outpost.stored(city.helm.tick),
     degrees_ahead: (outpost.due - city.helm.distance).ceil_div(planet.degree),
-    prospect: if collected.has(outpost) { :on_course } else { why_missed(city, outpost) },
+    prospect: if journey.collected.has(outpost) { :on_course } else { why_missed(city, outpost) },
   })
 
-  Forecast { sightings, track }
+  Forecast { sightings, track: journey.track }
 }
 
-// A halted city is judged as if it had just been told to keep pace.
+data Journey { track: List<Helm>, collected: List<Outpost> }
+
+// Plays only the city's travel, so it arrives even if it wouldn't live to. The track has a mark in
+// every `ticks_apart`, and one at its end.
+fn travel_until(game: Game, ticks_apart: Int, has_arrived: fn(Helm) -> Bool) -> Journey {
+  speed = game.deck.top_speed()
+  var helm = game.helm, trail = copy game.trail
+  var track = List<Helm>(), collected = List<Outpost>()
+  while not has_arrived(helm) {
+    collected.append(pilot.roll(edit helm, edit trail, speed, game.is_following))
+    if helm.tick % ticks_apart == 0 or has_arrived(helm) { track.push(helm) }
+  }
+
+  Journey { track, collected }
+}
+
+// The city at the throttle that it's judged by. Setting that has the pilot choose again, so it's
+// set only if it differs.
 fn rolling(game: Game) -> Game {
   var city = copy game
-  if city.helm.throttle == :halt { city.set_throttle(:keep_pace) }
+  throttle = city.helm.rolling_throttle()
+  if throttle != city.helm.throttle { city.set_throttle(throttle) }
   city
 }
 

@@ -132,3 +132,16 @@ test "there's a countdown just when the city goes on to leave twilight, and it's
   zone = city.helm.zone()
   expect foretold == (if zone == :twilight { none } else { Peril { zone, seconds } })
 }
+
+test "nothing is foreseen of a game that's over, but its tracks go on" {
+  (people, charge) = each((0, 0), (20, 1800))
+  city = game_of(Setup {
+    helm: Helm { tick: each(0, 150), latitude: 200, course: 200 },
+    deck: Deck { engines: 15, homes: 2, workshops: 0, beacons: 1 },
+    town: Town { people, ore: 0, food: 0 },
+    charge,
+  })
+
+  expect peril(city) is none and seconds_of_food(city) is none and not will_reach_twilight(city)
+  expect path_ahead(city).size == 375 and forecast(city).track.last()?.distance == 360_000
+}
