@@ -226,7 +226,7 @@ that could take or spare a second.
 
 In site/src/, rules/ is the game, with no vars or views. There, pilot.stet chooses the course, and
 lookout.stet makes the forecasts. session.stet holds the game in play and its clock, drawing/ paints
-the canvases, and views/ has the controls. There, double_press.stet and finger.stet decide whether a
+the canvases, and views/ has the controls. There, steering.stet and double_press.stet decide whether a
 press is an order. The rules' spec functions repeat the game's prices and
 rates on purpose, so a change of balance has to be made in both places.
 

@@ -9,13 +9,12 @@ import ./session
 import ./sound
 import ./views/ahead { Ahead }
 import ./views/bridge { Bridge }
-import ./views/double_press
-import ./views/finger
 import ./views/help { Help }
 import ./views/pictures { Globe, Portrait }
 import ./views/pilot { Pilot }
 import ./views/planting { Planting }
 import ./views/shipyard { Shipyard }
+import ./views/steering
 import ./views/stores { Stores }
 
 // Nothing on the page gets round the pilot's warning until the player has said yes.
@@ -47,11 +46,7 @@ claim before session.found_city() {
 
 claim never uses session.take_up except [session.found_city, session.follow_other_tab]
 
-// A press is judged as a double one first, since what a finger means depends on that.
-task watch_presses {
-  double_press.listen()
-  finger.listen()
-}
+task watch_presses { steering.listen() }
 
 view Page() {
   <main class="dark" on.keydown={commands.press(event)}>

@@ -4,7 +4,7 @@ import ../rules/helm { Throttle }
 import ../rules/planet
 import ../session
 import ../words
-import ./finger
+import ./steering
 
 table throttle_label(throttle: Throttle) -> Str {
   :full_ahead => "Full ahead"
@@ -70,7 +70,7 @@ view Course() {
       min="-80"
       max="80"
       value={words.whole_degrees(@helm.course)}
-      on.input={finger.steer_to(value)}
+      on.input={steering.point_at(value)}
     />
   </div>
 }

@@ -1,5 +1,6 @@
 // When a press makes its button go away, a second press at that spot does nothing. Stet's own guard
-// against that leaves out the globe and the slider.
+// against that leaves out the globe and the slider. steering.stet listens for the presses, and
+// passes them here.
 import browser
 
 const guarded_time = 500ms
@@ -11,21 +12,15 @@ const finger_reach = 30.0
 data Press { button: Element, x: F64, y: F64, time: MonotonicTime }
 
 var first_press: Press? = none
-pub var is_dropping = false
-
-// The window hears each event before any control does, even one that's in a dialog.
-pub fn listen() {
-  window.on_pointerdown(event => begin_press(event), capture: true)
-  window.on_mousedown(event => drop_if_second(event), capture: true)
-  window.on_click(event => end_press(event), capture: true)
-}
+var is_dropping = false
 
 // It may have been removed, covered or moved.
 fn Press.has_lost_its_button(self) -> Bool {
   not @button.contains(document.element_from_point(@x, @y))
 }
 
-fn begin_press(event: browser.PointerEvent) {
+// Returns whether it's such a second press, which no control then hears.
+pub fn begin_press(event: browser.PointerEvent) -> Bool {
   reach = if event.pointer_type == "mouse" { mouse_reach } else { finger_reach }
   @is_dropping = @first_press is some(first)
     and Clock.monotonic() - first.time <= guarded_time
@@ -33,15 +28,16 @@ fn begin_press(event: browser.PointerEvent) {
     and first.has_lost_its_button()
   if not @is_dropping { @first_press = none }
   drop_if_second(event)
+  @is_dropping
 }
 
-fn drop_if_second(event: Event) {
+pub fn drop_if_second(event: Event) {
   if not @is_dropping { return }
   event.prevent_default()
   event.stop_propagation()
 }
 
-fn end_press(event: MouseEvent) {
+pub fn end_press(event: MouseEvent) {
   // A key's click is at no spot.
   if event.detail == 0 { return }
   if @is_dropping { return drop_if_second(event) }

@@ -1,13 +1,12 @@
 // The canvases, and the loop that keeps each one painted.
 import browser
-import ../drawing/camera { Camera }
 import ../drawing/chart
 import ../drawing/globe
 import ../drawing/portrait
 import ../drawing/scene { Scene }
 import ../drawing/terrain
 import ../session
-import ./finger
+import ./steering
 
 type Subject = planet | city | circuit
 
@@ -66,26 +65,15 @@ pub view Portrait() {
   ></canvas>
 }
 
-fn steer_by(event: PointerEvent) {
-  camera = Camera(event.width, event.height, session.moment.longitude, session.moment.latitude)
-  latitude = camera.latitude_under(event.x, event.y) else return
-  finger.steer_to(latitude.round().to_int_clamped(-90, 90))
-}
-
 pub view Globe() {
-  var is_dragging = false
-
   <canvas
     class="globe"
     role="img"
     aria-label="The planet"
     on.mount={await keep_painted(element, :planet)}
-    on.pointerdown={
-      @is_dragging = event.button == 0
-      if @is_dragging { steer_by(event) }
-    }
-    on.pointermove={if @is_dragging { steer_by(event) }}
-    on.pointerup={@is_dragging = false}
-    on.pointercancel={@is_dragging = false}
+    on.pointerdown={steering.press_globe(event)}
+    on.pointermove={steering.move_over_globe(event)}
+    on.pointerup={steering.release_globe()}
+    on.pointercancel={steering.release_globe()}
   ></canvas>
 }
