@@ -1,6 +1,6 @@
 import json { Json }
 import test_tabs { BrowserTab, css, open_blank_tab, role, wait }
-import ./rules/deck { Deck }
+import ./rules/deck { Building, Deck }
 import ./rules/game { Game }
 import ./rules/ground { Deposit }
 import ./rules/helm { Helm }
@@ -16,6 +16,7 @@ pub data Setup is Json {
   trail: Trail = Trail(),
   deposits: List<Deposit> = [],
   charge: Int = 0,
+  queued: Building? = none,
 }
 
 pub fn trail_of(outposts: [Outpost]) -> Trail {
@@ -25,8 +26,9 @@ pub fn trail_of(outposts: [Outpost]) -> Trail {
 }
 
 // It's full, and this many degrees north of the equator and ahead of a city from `second_lap`.
-pub fn standing(kind: Kind, north: Int, ahead: Int) -> Outpost {
-  Outpost { kind, latitude: 10 * north, due: 360_000 + 1000 * ahead, planted_at: 0, crop: 30 }
+pub fn standing(kind: Kind, north: F64, ahead: Int) -> Outpost {
+  latitude = (10.0 * north).round().to_int() else panic("it's a latitude")
+  Outpost { kind, latitude, due: 360_000 + 1000 * ahead, planted_at: 0, crop: 30 }
 }
 
 // The city starts its second circuit, level with dusk.
@@ -35,6 +37,11 @@ pub fn second_lap(outposts: [Outpost], latitude: Latitude = 600) -> Setup {
     helm: Helm { tick: 1800, distance: 360_000, latitude, course: latitude },
     trail: trail_of(outposts),
   }
+}
+
+// Two stops, with a wreck between them.
+pub fn three_in_a_row() -> Setup {
+  second_lap([standing(:mine, 70, 40), standing(:wreck, 78, 70), standing(:seed_bed, 58, 100)])
 }
 
 // Each of these makes the next outpost dearer. They're at 30°S, out of a northern city's way.
@@ -82,6 +89,13 @@ pub fn play_for(tab: BrowserTab, time: Duration) {
 }
 
 pub fn text_of(tab: BrowserTab, selector: Str) -> Text { tab.texts(css(selector)).join(" | ") }
+
+// The engines, homes, workshops and beacons, as the shipyard counts them.
+pub fn deck_of(tab: BrowserTab) -> Text { tab.texts(css(".listing b small")).join(" ") }
+
+pub fn ore_of(tab: BrowserTab) -> Text { text_of(tab, "#ore .amount") }
+
+pub fn deck_and_ore(tab: BrowserTab) -> Text { "{deck_of(tab)}, {ore_of(tab)}" }
 
 pub fn planting_switch() -> Text { role(:switch, "Plant on every spring, and lodes that pay") }
 

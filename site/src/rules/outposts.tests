@@ -1,10 +1,6 @@
-const mine = Outpost { kind: :mine, latitude: 400, due: 361_000, planted_at: 100, crop: 60 }
+import ../helpers { trail_of }
 
-fn trail_of(outposts: [Outpost]) -> Trail {
-  var trail = Trail()
-  for outpost in outposts { trail.add(outpost) }
-  trail
-}
+const mine = Outpost { kind: :mine, latitude: 400, due: 361_000, planted_at: 100, crop: 60 }
 
 test "a store fills steadily, and then stays full" {
   expect mine.stored(100) == 0 and mine.stored(850) == 30

@@ -1,15 +1,11 @@
 import json
-import ../helpers { Setup, following, game_of, second_lap, standing }
+import ../helpers { Setup, following, game_of, second_lap, standing, three_in_a_row }
 import ./deck { Deck }
 import ./game { Game }
 import ./town { Town }
 
 fn play(edit city: Game, seconds: Int) {
   for _ in 0..25 * seconds { _ = city.advance() }
-}
-
-fn three_in_a_row() -> Setup {
-  second_lap([standing(:mine, 70, 40), standing(:wreck, 78, 70), standing(:seed_bed, 58, 100)])
 }
 
 test "the pilot steers from stop to stop, and passes a wreck by" {
@@ -47,14 +43,14 @@ test "a stop is passed over if the turn is too sharp for the throttle, and a hal
     (76, :keep_pace, 620),
     (76, :halt, 620),
   )
-  var city = following(second_lap([standing(:mine, north, 20), standing(:mine, 62, 90)]))
+  var city = following(second_lap([standing(:mine, F64(north), 20), standing(:mine, 62, 90)]))
   city.set_throttle(throttle)
   expect city.helm.course == aim
 }
 
 test "of two stops that are equally far ahead, the northern wins in either hemisphere" {
   (side, aim) = each((1, 700), (-1, -570))
-  mines = [standing(:mine, 57 * side, 60), standing(:mine, 70 * side, 60)]
+  mines = [standing(:mine, F64(57 * side), 60), standing(:mine, F64(70 * side), 60)]
   listed = if each(false, true) { mines.reversed() } else { mines.map(it => it) }
   expect following(second_lap(listed, latitude: 600 * side)).helm.course == aim
 }
@@ -112,8 +108,10 @@ test "a save in which the pilot is steering inside the red lines isn't used" {
 }
 
 test "forty stops that weave from side to side are all collected in one circuit" {
-  mines =
-    List.filled_by(40, index => standing(:mine, 64 + (index % 14 - 7).abs() * 2, 9 * (index + 1)))
+  mines = List.filled_by(
+    40,
+    index => standing(:mine, F64(64 + (index % 14 - 7).abs() * 2), 9 * (index + 1)),
+  )
   var city = following(second_lap(mines, latitude: 780))
   play(edit city, 72)
   expect city.trail.standing == [] and city.helm.lead() == 0

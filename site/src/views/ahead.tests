@@ -1,6 +1,7 @@
 import test_tabs { BrowserTab, TestColor, css, wait }
 import ../helpers {
-  Setup, open_game, open_save, second_lap, standing, stop_here, text_of, trail_of, trail_switch,
+  Setup, open_game, open_save, second_lap, standing, stop_here, text_of, three_in_a_row, trail_of,
+  trail_switch,
 }
 import ../rules/ground { Deposit, Place }
 import ../rules/helm { Helm }
@@ -166,10 +167,6 @@ test "a new city starts with the switch off" {
   expect not tab.is_checked(trail_switch())
 }
 
-fn three_in_a_row() -> Setup {
-  second_lap([standing(:mine, 70, 40), standing(:wreck, 78, 70), standing(:seed_bed, 58, 100)])
-}
-
 fn verdicts(tab: BrowserTab) -> Text { text_of(tab, ".sighting > :last-child") }
 
 test "T hands the helm to the pilot, who collects each stop" {
@@ -237,7 +234,7 @@ test "any steering by hand turns the switch off, and switching it off leaves the
 }
 
 test "a stop that will be missed says why, while the switch is on" {
-  sharp = Outpost { ..standing(:mine, 0, 20), latitude: 696 }
+  sharp = standing(:mine, 69.6, 20)
   tab = open_game(from: second_lap([sharp, standing(:mine, 50, 21), standing(:mine, 49, 90)]))
   tab.press("t")
   expect verdicts(tab) == "✓ on course | too sharp a turn | too slow there"
@@ -248,9 +245,9 @@ test "a stop that will be missed says why, while the switch is on" {
 
 test "rows that are less than a degree apart can be told apart, and steer by whole degrees" {
   tab = open_game(from: second_lap([
-    Outpost { ..standing(:mine, 0, 100), latitude: 496 },
+    standing(:mine, 49.6, 100),
     standing(:mine, 50, 200),
-    Outpost { ..standing(:wreck, 0, 300), latitude: -4 },
+    standing(:wreck, -0.4, 300),
   ]))
 
   tab.press("t")

@@ -1,7 +1,6 @@
 import test_tabs { css, wait }
 import ../helpers { Setup, open_game, second_lap, standing, text_of }
 import ../rules/helm { Helm }
-import ../rules/outposts { Outpost }
 
 with test_tabs
 
@@ -59,8 +58,7 @@ test "pressing the globe steers, but hovering and pressing the sky don't" {
 }
 
 test "a city at 57.6°N is told so, and that it needs 58°, and the keys go by whole degrees" {
-  mine = Outpost { ..standing(:mine, 0, 200), latitude: 576 }
-  tab = open_game(from: second_lap([mine]))
+  tab = open_game(from: second_lap([standing(:mine, 57.6, 200)]))
   tab.press("t")
   expect text_of(tab, "#latitude") == "60°N → 57.6°N"
   tab.press("p")

@@ -1,6 +1,8 @@
 // A second press at a spot whose button has just gone away.
 import test_tabs { BrowserTab, css, open_tab, wait }
-import ../helpers { Setup, open_game, open_on_phone, second_lap, standing, text_of, trail_switch }
+import ../helpers {
+  Setup, deck_and_ore, open_game, open_on_phone, second_lap, standing, trail_switch,
+}
 import ../rules/town { Town }
 
 with test_tabs
@@ -13,12 +15,6 @@ fn asked_about_a_home() -> BrowserTab {
   tab
 }
 
-// The engines, homes, workshops and beacons, the ore, and the course.
-fn city(tab: BrowserTab) -> Text {
-  owned = tab.texts(css(".listing b small")).join(" ")
-  "{owned}, {text_of(tab, "#ore .amount")} ore, course {tab.value("Course")}"
-}
-
 fn press_again(tab: BrowserTab) {
   tab.pointer_down()
   tab.pointer_up()
@@ -27,7 +23,8 @@ fn press_again(tab: BrowserTab) {
 test "a double click on Hold off changes nothing, and a later press there steers" {
   tab = asked_about_a_home()
   tab.double_click("Hold off")
-  expect city(tab) == "×2 ×2 ×1 ×0, 120 ore, course 55" and tab.is_checked(trail_switch())
+  expect deck_and_ore(tab) == "×2 ×2 ×1 ×0, 120" and tab.value("Course") == "55"
+  expect tab.is_checked(trail_switch())
   wait(1s)
   press_again(tab)
   expect tab.value("Course") != "55" and not tab.is_checked(trail_switch())
@@ -36,7 +33,8 @@ test "a double click on Hold off changes nothing, and a later press there steers
 test "a double click on Build anyway builds one home, and leaves the helm to the pilot" {
   tab = asked_about_a_home()
   tab.double_click("Build anyway")
-  expect city(tab) == "×2 ×3 ×1 ×0, 90 ore, course 60" and tab.is_checked(trail_switch())
+  expect deck_and_ore(tab) == "×2 ×3 ×1 ×0, 90" and tab.value("Course") == "60"
+  expect tab.is_checked(trail_switch())
 }
 
 test "double clicks on Set out and Abandon it don't steer, and one on Build engine builds two" {
@@ -49,7 +47,7 @@ test "double clicks on Set out and Abandon it don't steer, and one on Build engi
   tab.double_click("Abandon it")
   expect tab.is_visible("Set out") and tab.value("Course") == "60"
   tab.double_click("Build engine")
-  expect city(tab) == "×4 ×2 ×1 ×0, 30 ore, course 60"
+  expect deck_and_ore(tab) == "×4 ×2 ×1 ×0, 30" and tab.value("Course") == "60"
 }
 
 // The point is measured from the window's corner.
@@ -84,20 +82,22 @@ fn has_second_effect(tab: BrowserTab, button: Str, gap: Duration, is_finger: Boo
 test "whichever button goes away, the second half of a double click does nothing" {
   set_time_limit(120s)
   asking = second_lap([standing(:mine, 51, 120)])
-  (setup, steps, button) = each(
+
+  // `opener` brings the button up, unless the page starts with it.
+  (setup, opener, button) = each<(Setup, Str?, Str)>(
     (asking, "Build home", "Hold off"),
     (asking, "Build home", "Build anyway"),
     (asking, "Scrap engine", "Scrap anyway"),
     (asking, "New city", "Cancel"),
     (asking, "New city", "Abandon it"),
     (asking, "How to play", "Close"),
-    (Setup { town: Town { people: 0, ore: 0, food: 0 } }, "Sound", "Found another city"),
-    (Setup {}, "Sound", "Set out"),
+    (Setup { town: Town { people: 0, ore: 0, food: 0 } }, none, "Found another city"),
+    (Setup {}, none, "Set out"),
   )
   tab = open_game(from: setup)
   tab.resize(1366, 768)
   tab.press("t")
-  tab.click(steps)
+  if opener is some(it) { tab.click(it) }
   expect not has_second_effect(tab, button, 0s, false)
 }
 
@@ -129,10 +129,11 @@ test "a double tap on a building doesn't answer the question that covers it" {
   tab = on_phone_with_answers_over("Build home")
   (_, y) = middle(tab, "Build home")
   for _ in 0..2 { press_at(tab, 290.0, y, is_finger: true) }
-  expect city(tab) == "×2 ×2 ×1 ×0, 120 ore, course 55" and tab.is_visible("Build anyway")
+  expect deck_and_ore(tab) == "×2 ×2 ×1 ×0, 120" and tab.value("Course") == "55"
+  expect tab.is_visible("Build anyway")
   wait(1s)
   press_at(tab, 290.0, y, is_finger: true)
-  expect city(tab) == "×2 ×3 ×1 ×0, 90 ore, course 60"
+  expect deck_and_ore(tab) == "×2 ×3 ×1 ×0, 90" and tab.value("Course") == "60"
 }
 
 test "a second press that's held and dragged does nothing, however long it lasts" {
@@ -151,7 +152,7 @@ test "a quick press elsewhere counts, and so do the keys" {
   tab.double_click("Hold off")
   tab.press_in("Build engine", "enter")
   tab.press_in("Course", "end")
-  expect city(tab) == "×3 ×2 ×1 ×0, 80 ore, course 80"
+  expect deck_and_ore(tab) == "×3 ×2 ×1 ×0, 80" and tab.value("Course") == "80"
   press_at(tab, x, y - 25.0)
   expect tab.value("Course") != "80"
 }
@@ -162,7 +163,7 @@ test "a quick press counts if it's only scrolling that took the first button awa
   press_at(tab, x, y)
   tab.scroll_by(css("main"), 0.0, middle(tab, "Build engine").1 - y)
   press_at(tab, x, y)
-  expect city(tab).starts_with("×3 ×2 ×1 ×0, 72 ore")
+  expect deck_and_ore(tab) == "×3 ×2 ×1 ×0, 72"
 }
 
 test "a double click beside How to play closes it, and doesn't steer" {

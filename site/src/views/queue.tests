@@ -2,10 +2,10 @@
 import json
 import test_tabs { BrowserTab, css, open_tab, wait }
 import ../helpers {
-  Setup, open_game, open_save, planting_switch, play_for, second_lap, standing, stop_here, text_of,
-  trail_of, trail_switch,
+  Setup, deck_and_ore, deck_of, open_game, ore_of, planting_switch, play_for, second_lap, standing,
+  stop_here, text_of, trail_of, trail_switch,
 }
-import ../rules/deck { Deck }
+import ../rules/deck { Building, Deck }
 import ../rules/ground { Deposit, Place }
 import ../rules/helm { Helm }
 import ../rules/outposts { Outpost }
@@ -25,29 +25,26 @@ fn with_ore(ore: Int, outposts: [Outpost] = []) -> Setup {
 // Each button that stands out as queued, and what it says.
 fn queued(tab: BrowserTab) -> Text { text_of(tab, ".queued b, #queue-status") }
 
-// The engines, homes, workshops and beacons, and then the ore.
-fn owned(tab: BrowserTab) -> Text { "{tab.texts(css(".listing b small")).join(" ")}, {ore(tab)}" }
-
-fn ore(tab: BrowserTab) -> Text { text_of(tab, "#ore .amount") }
-
 fn top_speed(tab: BrowserTab) -> Text { tab.texts(css("#speeds b"))[0] }
 
 test "a queued home counts down its ore, and is bought once" {
   set_time_limit(120s)
   tab = open_game(from: with_ore(28))
   tab.click("Build home")
-  expect queued(tab) == "Home ×2 | Queued · 2 ore to go" and ore(tab) == "28"
+  expect queued(tab) == "Home ×2 | Queued · 2 ore to go" and ore_of(tab) == "28"
   expect tab.attribute("Build home", "aria-describedby") == "queue-status"
   tab.click("Play")
   wait(4s)
   expect queued(tab) == "Home ×2 | Queued · 1 ore to go"
   wait(2s)
-  expect owned(tab) == "×4 ×3 ×1 ×0, 0" and top_speed(tab) == "31.3 km/h" and queued(tab) == ""
+  expect deck_and_ore(tab) == "×4 ×3 ×1 ×0, 0"
+    and top_speed(tab) == "31.3 km/h"
+    and queued(tab) == ""
 
   // Hurrying makes this 90 seconds of play, by when there's ore for another.
   tab.click("Hurry")
   wait(28s)
-  expect owned(tab).starts_with("×4 ×3 ×1 ×0") and (ore(tab).to_int() else 0) >= 35
+  expect deck_of(tab) == "×4 ×3 ×1 ×0" and (ore_of(tab).to_int() else 0) >= 35
 }
 
 test "a home that's cancelled or replaced isn't bought" {
@@ -58,7 +55,7 @@ test "a home that's cancelled or replaced isn't bought" {
   tab.press(key)
   expect queued(tab) == left
   play_for(tab, 6s)
-  expect owned(tab) == "×4 ×2 ×1 ×0, 30"
+  expect deck_and_ore(tab) == "×4 ×2 ×1 ×0, 30"
 }
 
 test "a key that's held down queues a home, and leaves it queued" {
@@ -75,9 +72,10 @@ test "no ore is set aside, and another purchase keeps the queue" {
   tab.press("e")
   expect queued(tab) == "Engine ×4 | Queued · 15 ore to go"
   tab.press("h")
-  expect owned(tab) == "×4 ×3 ×1 ×0, 15" and queued(tab) == "Engine ×4 | Queued · 45 ore to go"
+  expect deck_and_ore(tab) == "×4 ×3 ×1 ×0, 15"
+    and queued(tab) == "Engine ×4 | Queued · 45 ore to go"
   tab.click("Plant mine")
-  expect ore(tab) == "9" and queued(tab) == "Engine ×4 | Queued · 51 ore to go"
+  expect ore_of(tab) == "9" and queued(tab) == "Engine ×4 | Queued · 51 ore to go"
 }
 
 test "nothing is bought while paused, and a press cancels it though there's ore enough" {
@@ -85,12 +83,12 @@ test "nothing is bought while paused, and a press cancels it though there's ore 
   tab.press("e")
   tab.click("Scrap workshop")
   wait(5s)
-  expect owned(tab) == "×4 ×2 ×0 ×0, 65" and queued(tab) == "Engine ×4 | Queued"
+  expect deck_and_ore(tab) == "×4 ×2 ×0 ×0, 65" and queued(tab) == "Engine ×4 | Queued"
   (is_cancelled, after, speed) =
     each((false, "×5 ×2 ×0 ×0, 5", "40.9 km/h"), (true, "×4 ×2 ×0 ×0, 65", "37.8 km/h"))
   if is_cancelled { tab.click("Build engine") }
   play_for(tab, 1s)
-  expect owned(tab) == after and top_speed(tab) == speed and queued(tab) == ""
+  expect deck_and_ore(tab) == after and top_speed(tab) == speed and queued(tab) == ""
 }
 
 test "the queue has a tick's ore before the planting switch does" {
@@ -104,7 +102,7 @@ test "the queue has a tick's ore before the planting switch does" {
   (is_queued, after, seed_beds) = each((true, "×4 ×3 ×1 ×0, 0", 0), (false, "×4 ×2 ×1 ×0, 24", 1))
   if is_queued { tab.press("h") }
   play_for(tab, 1s)
-  expect owned(tab) == after and tab.count(css(".sighting")) == seed_beds
+  expect deck_and_ore(tab) == after and tab.count(css(".sighting")) == seed_beds
   expect text_of(tab, ".sighting").starts_with("Seed bed") == not is_queued
 }
 
@@ -125,7 +123,7 @@ test "a queued beacon waits for a plot" {
   expect queued(tab) == "Beacon ×0 | Queued · No plot is free"
   tab.click("Play")
   wait(3s)
-  expect owned(tab) == "×14 ×9 ×1 ×0, 635"
+  expect deck_and_ore(tab) == "×14 ×9 ×1 ×0, 635"
   tab.click("Scrap workshop")
   wait(1s)
   expect tab.has_text("Build beacon", "Raised") and top_speed(tab) == "31.6 km/h"
@@ -158,18 +156,18 @@ test "the forecast doesn't foresee a queued engine, and the pilot chooses again 
   for key in ["t", "e"] { tab.press(key) }
   expect tab.value("Course") == "60" and text_of(tab, ".sighting > :last-child") == "too slow there"
   play_for(tab, 3s)
-  expect owned(tab) == "×3 ×2 ×1 ×0, 0"
+  expect deck_and_ore(tab) == "×3 ×2 ×1 ×0, 0"
   expect tab.value("Course") == "45" and text_of(tab, ".sighting > :last-child") == "✓ on course"
 }
 
 test "the queue survives a reload, but an older save and a new city have none" {
   tab = open_game(from: with_ore(28))
-  expect queued(tab) == "" and ore(tab) == "28"
+  expect queued(tab) == "" and ore_of(tab) == "28"
   tab.press("h")
   tab.reload()
   expect queued(tab) == "Home ×2 | Queued · 2 ore to go"
   for button in ["New city", "Abandon it"] { tab.click(button) }
-  expect queued(tab) == "" and ore(tab) == "120"
+  expect queued(tab) == "" and ore_of(tab) == "120"
 }
 
 test "a queued home that's too heavy waits, with no question, until it's safe or overruled" {
@@ -181,7 +179,7 @@ test "a queued home that's too heavy waits, with no question, until it's safe or
   expect text_of(tab, ".queued .alarm") == "→ 31.3 km/h"
   play_for(tab, 3s)
   expect queued(tab) == "Home ×2 | Queued · Too heavy" and text_of(tab, "dialog") == ""
-  expect owned(tab) == "×4 ×2 ×1 ×0, 30"
+  expect deck_and_ore(tab) == "×4 ×2 ×1 ×0, 30"
   if each(false, true) {
     tab.type("Course", "60")
     expect queued(tab) == "Home ×2 | Queued"
@@ -190,7 +188,7 @@ test "a queued home that's too heavy waits, with no question, until it's safe or
   }
 
   play_for(tab, 600ms)
-  expect owned(tab) == "×4 ×3 ×1 ×0, 0" and queued(tab) == ""
+  expect deck_and_ore(tab) == "×4 ×3 ×1 ×0, 0" and queued(tab) == ""
 }
 
 test "a queued home waits while it would cost a stop" {
@@ -198,10 +196,10 @@ test "a queued home waits while it would cost a stop" {
   tab = open_game(from: with_ore(29, outposts: [standing(:mine, 60, 90), standing(:mine, 30, 300)]))
   for key in ["t", "h"] { tab.press(key) }
   play_for(tab, 3s)
-  expect queued(tab) == "Home ×2 | Queued · Would cost a stop" and ore(tab) == "30"
+  expect queued(tab) == "Home ×2 | Queued · Would cost a stop" and ore_of(tab) == "30"
   tab.click(stop_here(2))
   play_for(tab, 600ms)
-  expect owned(tab) == "×4 ×3 ×1 ×0, 0" and queued(tab) == ""
+  expect deck_and_ore(tab) == "×4 ×3 ×1 ×0, 0" and queued(tab) == ""
 }
 
 test "nothing is bought with the ore of the tick that ends the game" {
@@ -214,7 +212,7 @@ test "nothing is bought with the ore of the tick that ends the game" {
 
   tab.press("e")
   play_for(tab, 1s)
-  expect owned(tab) == "×18 ×2 ×0 ×1, 620"
+  expect deck_and_ore(tab) == "×18 ×2 ×0 ×1, 620"
   expect queued(tab) == "Engine ×18 | Queued · The journey is over"
   tab.click("Build engine")
   expect queued(tab) == "" and tab.is_disabled("Build engine")
@@ -235,7 +233,7 @@ test "a queued home is bought once, though two tabs race for it and both then re
   wait(1500ms)
   for tab in tabs { tab.reload() }
   play_for(tabs[1], 600ms)
-  expect tabs.all(tab => owned(tab) == "×4 ×3 ×1 ×0, 48" and queued(tab) == "")
+  expect tabs.all(tab => deck_and_ore(tab) == "×4 ×3 ×1 ×0, 48" and queued(tab) == "")
 }
 
 test "a home that's cancelled in another tab stays cancelled, even if this one didn't hear" {
@@ -245,7 +243,7 @@ test "a home that's cancelled in another tab stays cancelled, even if this one d
   tab.click("Play")
   tab.store(:local, "journey", cancelled, is_heard: each(true, false))
   wait(1200ms)
-  expect owned(tab) == "×4 ×2 ×1 ×0, 27" and queued(tab) == ""
+  expect deck_and_ore(tab) == "×4 ×2 ×1 ×0, 27" and queued(tab) == ""
 }
 
 // It's 23 degrees behind dusk, and makes 33.4 km/h against dusk's 31.0.
@@ -265,12 +263,12 @@ test "a queued home waits for twilight, and the city gets out alive" {
   expect queued(tab) == "Home ×2 | Queued · 2 ore to go"
   tab.press("p")
   wait(6s)
-  expect owned(tab) == "×4 ×2 ×1 ×0, 33" and people(tab) == "14"
+  expect deck_and_ore(tab) == "×4 ×2 ×1 ×0, 33" and people(tab) == "14"
   expect queued(tab) == "Home ×2 | Queued · Waits for twilight"
   wait(2s)
-  expect owned(tab).starts_with("×4 ×3 ×1 ×0") and people(tab) == "13" and queued(tab) == ""
+  expect deck_of(tab) == "×4 ×3 ×1 ×0" and people(tab) == "13" and queued(tab) == ""
   wait(22s)
-  expect owned(tab) == "×4 ×3 ×1 ×0, 22" and people(tab) == "21"
+  expect deck_and_ore(tab) == "×4 ×3 ×1 ×0, 22" and people(tab) == "21"
 }
 
 test "in the night, a queued engine doesn't wait, and nor does a home that's bought by hand" {
@@ -278,10 +276,10 @@ test "in the night, a queued engine doesn't wait, and nor does a home that's bou
   if each(true, false) {
     tab.press("e")
     play_for(tab, 2s)
-    expect owned(tab) == "×5 ×2 ×1 ×0, 0" and top_speed(tab) == "36.7 km/h"
+    expect deck_and_ore(tab) == "×5 ×2 ×1 ×0, 0" and top_speed(tab) == "36.7 km/h"
   } else {
     tab.press("h")
-    expect owned(tab) == "×4 ×3 ×1 ×0, 29" and text_of(tab, "dialog") == ""
+    expect deck_and_ore(tab) == "×4 ×3 ×1 ×0, 29" and text_of(tab, "dialog") == ""
   }
 
   expect text_of(tab, ".pilot b") == "We're freezing!"
@@ -296,25 +294,24 @@ test "in the night, a home that's too heavy as well says that instead" {
   expect queued(tab) == "Home ×2 | Queued · Too heavy"
 }
 
-// This can queue what a player would have had to queue earlier.
-fn open_with_queued(building: Str, setup: Setup) -> BrowserTab {
-  open_save(json.encode(setup).replace(`"charge"`, `"queued":"` + building + `","charge"`))
-}
-
 test "whatever a queued building says, it fits a screen that's 320 pixels wide" {
   set_time_limit(120s)
   stops = [standing(:mine, 60, 90), standing(:mine, 30, 300)]
   full_deck = Deck { engines: 14, homes: 9, workshops: 1 }
   (building, setup, reason) = each(
-    ("home", escaping_the_night(33), "Waits for twilight"),
-    ("home", with_ore(30, outposts: stops), "Would cost a stop"),
-    ("workshop", Setup { ..with_ore(50), helm: Helm { latitude: 0, course: 0 } }, "Too heavy"),
-    ("beacon", near_the_beacon(80), "10 ore to go"),
-    ("beacon", near_the_beacon(79), "Needs 80 people"),
-    ("beacon", Setup { ..near_the_beacon(80), deck: full_deck }, "No plot is free"),
-    ("beacon", near_the_beacon(0), "The journey is over"),
+    (Building.home, escaping_the_night(33), "Waits for twilight"),
+    (Building.home, with_ore(30, outposts: stops), "Would cost a stop"),
+    (
+      Building.workshop,
+      Setup { ..with_ore(50), helm: Helm { latitude: 0, course: 0 } },
+      "Too heavy",
+    ),
+    (Building.beacon, near_the_beacon(80), "10 ore to go"),
+    (Building.beacon, near_the_beacon(79), "Needs 80 people"),
+    (Building.beacon, Setup { ..near_the_beacon(80), deck: full_deck }, "No plot is free"),
+    (Building.beacon, near_the_beacon(0), "The journey is over"),
   )
-  tab = open_with_queued(building, setup)
+  tab = open_game(from: Setup { ..setup, queued: building })
   tab.resize(320, 664)
   tab.press("t")
   expect text_of(tab, "#queue-status") == "Queued · {reason}"
@@ -326,20 +323,20 @@ test "steering by hand releases a queued home that would cost a stop" {
   tab = open_game(from: with_ore(29, outposts: [standing(:mine, 60, 90), standing(:mine, 30, 300)]))
   for key in ["t", "h"] { tab.press(key) }
   play_for(tab, 3s)
-  expect queued(tab) == "Home ×2 | Queued · Would cost a stop" and ore(tab) == "30"
+  expect queued(tab) == "Home ×2 | Queued · Would cost a stop" and ore_of(tab) == "30"
   tab.press("up")
   play_for(tab, 1s)
   expect not tab.is_checked(trail_switch()) and text_of(tab, "#latitude") == "62°N"
-  expect owned(tab) == "×4 ×3 ×1 ×0, 0" and queued(tab) == ""
+  expect deck_and_ore(tab) == "×4 ×3 ×1 ×0, 0" and queued(tab) == ""
 }
 
 test "a press that comes too late to cancel a queued home buys another" {
   tab = open_game(from: with_ore(28, outposts: [Outpost { ..standing(:wreck, 60, 2), crop: 100 }]))
   tab.press("h")
   play_for(tab, 1s)
-  expect owned(tab) == "×4 ×3 ×1 ×0, 98" and queued(tab) == ""
+  expect deck_and_ore(tab) == "×4 ×3 ×1 ×0, 98" and queued(tab) == ""
   tab.press("h")
-  expect owned(tab) == "×4 ×4 ×1 ×0, 63"
+  expect deck_and_ore(tab) == "×4 ×4 ×1 ×0, 63"
 }
 
 // The mine is 200 degrees ahead of the city, and beyond its red line.
@@ -356,7 +353,9 @@ test "in the night, the pilot spends a queued engine's speed on a stop, and the 
   tab.press("e")
   expect text_of(tab, ".sighting small, #latitude") == "23°N, 200° ahead | too slow there | 39°N"
   play_for(tab, 2s)
-  expect owned(tab) == "×5 ×2 ×1 ×0, 0" and people(tab) == "18" and tab.value("Course") == "23"
+  expect deck_and_ore(tab) == "×5 ×2 ×1 ×0, 0"
+    and people(tab) == "18"
+    and tab.value("Course") == "23"
   expect text_of(tab, ".pilot p")
     == "We need speed to spare. Build engines, or steer nearer the pole."
   play_for(tab, 28s)
@@ -367,5 +366,5 @@ test "with no engine queued, that city holds its latitude and lives" {
   set_time_limit(120s)
   tab = following_through_the_night()
   play_for(tab, 30s)
-  expect text_of(tab, "#latitude") == "39°N" and people(tab) == "20" and ore(tab) == "83"
+  expect text_of(tab, "#latitude") == "39°N" and people(tab) == "20" and ore_of(tab) == "83"
 }

@@ -1,5 +1,5 @@
 import test_tabs { BrowserTab, css, wait }
-import ../helpers { Setup, open_game, second_lap, standing, stop_here, text_of }
+import ../helpers { Setup, deck_of, open_game, second_lap, standing, stop_here, text_of }
 import ../rules/deck { Deck }
 import ../rules/helm { Helm }
 import ../rules/town { Town }
@@ -124,9 +124,6 @@ test "the keyboard can find out why a home can't be scrapped" {
   expect text_of(tab, "#ore .amount, #people small") == "120 | 20 beds"
 }
 
-// The engines, homes, workshops and beacons.
-fn counts(tab: BrowserTab) -> Text { tab.texts(css(".listing b small")).join(" ") }
-
 test "one press, or one yes, scraps one engine of three" {
   (latitude, is_warned, dusk) = each((600, false, "20.0"), (450, true, "28.2"))
   tab = open_game(from: Setup {
@@ -137,7 +134,7 @@ test "one press, or one yes, scraps one engine of three" {
   tab.click("Scrap engine")
   expect tab.is_visible(css("dialog")) == is_warned
   if is_warned { tab.click("Scrap anyway") }
-  expect counts(tab) == "×2 ×2 ×1 ×0"
+  expect deck_of(tab) == "×2 ×2 ×1 ×0"
   expect text_of(tab, "#ore .amount, #speeds b") == "140 | 23.2 km/h | {dusk} km/h"
 }
 
@@ -148,7 +145,7 @@ test "one press scraps one home, or one workshop, though another could go" {
   )
   tab = open_game(from: Setup { deck: Deck { engines: 4, homes: 4, workshops: 2 } })
   tab.click("Scrap {name}")
-  expect counts(tab) == left and text_of(tab, "#ore .amount, #speeds b") == figures
+  expect deck_of(tab) == left and text_of(tab, "#ore .amount, #speeds b") == figures
 }
 
 // A second building is always to be had here, or spared, so a slip that took two isn't refused.
@@ -173,10 +170,10 @@ test "whatever is built or scrapped, with or without a question, the deck change
     for is_by_key in [false, true] {
       if is_by_key { tab.press(key) } else { tab.click("Build {building}") }
       if says_yes(tab) { asked += 1 }
-      expect counts(tab) == with_one_more
+      expect deck_of(tab) == with_one_more
       tab.click("Scrap {building}")
       if says_yes(tab) { asked += 1 }
-      expect counts(tab) == "×6 ×10 ×2 ×0"
+      expect deck_of(tab) == "×6 ×10 ×2 ×0"
     }
   }
 
@@ -231,7 +228,7 @@ test "one question gives both warnings, and counts only stops that would newly b
     == "We'd make 14.4 km/h, and dusk makes 20.0 km/h at 60°N. To keep up, we need more engines or "
       + "a latitude of 69° or higher. We'd be too slow for 2 of our stops."
   tab.click("Scrap anyway")
-  expect counts(tab) == "×1 ×2 ×1 ×0" and text_of(tab, "#latitude") == "60°N → 69°N"
+  expect deck_of(tab) == "×1 ×2 ×1 ×0" and text_of(tab, "#latitude") == "60°N → 69°N"
 }
 
 test "the pilot speaks up for an engine that only the stops need" {
