@@ -4,8 +4,9 @@ import random
 import ../helpers { Setup, game_of, trail_of }
 import ./deck { Building, Deck }
 import ./game { Game }
-import ./helm { Helm, Throttle }
+import ./helm { Helm }
 import ./lookout { Prospect }
+import ./orders { Order, is_obeyed }
 import ./outposts { Kind, Outpost }
 import ./planet { dusk_speed }
 import ./town { Amount, Town }
@@ -62,30 +63,9 @@ fn model_course(city: Game) -> Int {
   model_aim(city, next?.latitude else city.helm.latitude)
 }
 
-type Order = throttle(Throttle) | plant | build(Building) | scrap(Building) | toggle(u8)
-type Orders = List<(Order, u8)> where it.size <= 8
-
-fn obey(edit city: Game, order: Order) {
-  match order {
-    :throttle(throttle) => city.set_throttle(throttle)
-    :plant => city.plant(:mine)
-    :build(building) => city.build_despite_warning(building)
-    :scrap(building) => city.scrap(building)
-    :toggle(row) => {
-      standing = copy city.trail.standing
-      outpost = standing.get(Int(row) % max(1, standing.size)) else fail NoRows {}
-      city.set_stop(outpost, not outpost.is_stop())
-    }
-  }
-}
-
-type NoRows {}
-
-// Returns false for an order that's refused.
-fn is_obeyed(edit city: Game, order: Order) -> Bool {
-  obey(edit city, order) catch _ { return false }
-  true
-}
+// Steering by hand would take the helm from the pilot.
+type HandsOffOrder = Order where it is not :steer(_)
+type Orders = List<(HandsOffOrder, u8)> where it.size <= 8
 
 test "the pilot chooses as the slow one does, at just the same times" (seed: u16, orders: Orders) {
   set_time_limit(120s)

@@ -1,7 +1,7 @@
 // Whole games, to check that the numbers make a game that can be won, and can be lost.
 import ./deck { Building }
 import ./game { Game }
-import ./helm { Throttle }
+import ./orders { Order, is_obeyed }
 import ./outposts { Kind }
 import ./planet { Latitude, circuit, ticks_per_circuit }
 
@@ -61,18 +61,6 @@ test "a city that's left to itself starves in its fourth circuit" {
   expect city.town.people == 0 and city.helm.distance / circuit == 3
 }
 
-type Order = steer(Latitude) | throttle(Throttle) | plant(Kind) | build(Building) | scrap(Building)
-
-fn obey(edit city: Game, order: Order) {
-  match order {
-    :steer(course) => city.steer(course)
-    :throttle(throttle) => city.set_throttle(throttle)
-    :plant(kind) => city.plant(kind)
-    :build(building) => city.build_despite_warning(building)
-    :scrap(building) => city.scrap(building)
-  }
-}
-
 test "whatever the orders, each outpost is ahead of the city or was collected once" (
   orders: List<(Order, u8)>,
 ) {
@@ -81,7 +69,7 @@ test "whatever the orders, each outpost is ahead of the city or was collected on
     if order is :plant(kind) and city.planting_refusal(kind) is none { uncollected += 1 }
 
     // A player may ask for things that are refused.
-    obey(edit city, order) catch _ {}
+    _ = is_obeyed(edit city, order)
     for _ in 0..ticks { uncollected -= city.advance().size }
     expect city.trail.standing.size == uncollected
     expect city.trail.standing.all(it => 0 < it.due - city.helm.distance <= circuit)
